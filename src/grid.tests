@@ -1,0 +1,74 @@
+import random
+import ./edits { Action }
+import ./model
+import ./stamps { NodeId, Stamp }
+
+fn at(ms: Int, row: Int, column: Int, action: Action, author: NodeId = 0) -> Edit {
+  stamp = Stamp { time: Moment.from_ms(ms), counter: 0, author }
+  Edit { stamp, square: Square { row, column }, action }
+}
+
+// Merges the edits into a 3 by 3 grid, forward and backward, and returns what both show.
+fn merged(changes: [Edit]) -> Text {
+  var forward = Grid(Dimensions { rows: 3, columns: 3 }), backward = copy forward
+  for change in changes { _ = forward.merge(change) }
+  for change in reverse changes { _ = backward.merge(change) }
+  expect forward.lines() == backward.lines()
+  forward.lines().join("/")
+}
+
+test "a block covers its opposite too, and the center is its own opposite" {
+  expect merged([at(1, 0, 1, :block)]) == ". # ./. . ./. # ."
+  expect merged([at(1, 1, 1, :block)]) == ". . ./. # ./. . ."
+}
+
+test "between a letter and a block on the opposite square, the later one wins" {
+  expect merged([at(1, 0, 0, :write('A')), at(2, 2, 2, :block)]) == "# . ./. . ./. . #"
+  expect merged([at(2, 0, 0, :write('A')), at(1, 2, 2, :block)]) == "A . ./. . ./. . ."
+}
+
+test "at the same instant, the node with the higher number wins" {
+  expect merged([at(1, 0, 0, :write('A'), 0), at(1, 2, 2, :block, 1)]) == "# . ./. . ./. . #"
+  expect merged([at(1, 0, 0, :write('A'), 1), at(1, 2, 2, :block, 0)]) == "A . ./. . ./. . ."
+}
+
+test "copies agree even if a stamp is used twice" {
+  expect merged([at(1, 0, 0, :write('A')), at(1, 0, 0, :write('B'))]) == "B . ./. . ./. . ."
+  expect merged([at(1, 0, 0, :block), at(1, 2, 2, :clear)]) == ". . ./. . ./. . ."
+}
+
+test "covered letters return when either block is cleared" {
+  covered: List<Edit> = [at(1, 0, 0, :write('A')), at(2, 2, 2, :write('B')), at(3, 0, 0, :block)]
+  expect merged(covered + [at(4, 2, 2, :clear)]) == "A . ./. . ./. . B"
+}
+
+test "erasing a letter neither clears a block nor brings back one that the letter beat" {
+  expect merged([at(1, 0, 0, :block), at(2, 0, 0, :erase)]) == "# . ./. . ./. . #"
+  expect merged([at(1, 0, 0, :block), at(2, 2, 2, :write('A')), at(3, 2, 2, :erase)])
+    == ". . ./. . ./. . ."
+}
+
+type Short = Int where 1 <= it <= 4
+
+test "in any order, with repeats, a grid shows what the model does" (
+  rows: Short,
+  columns: Short,
+  moves: List<(u8, u8, Action)>,
+  seed: u32,
+) {
+  var history = List<Edit>()
+  for ms, (row, column, action) in moves {
+    history.push(at(ms, Int(row) % rows, Int(column) % columns, action))
+  }
+
+  var arrivals = history + history, rng = random.new(seed)
+  rng.shuffle(edit arrivals)
+
+  var grid = Grid(Dimensions { rows, columns }), seen = List<Edit>()
+  for change in arrivals {
+    _ = grid.merge(change)
+    seen.push_unique(change)
+    expect grid.lines() == model.expected_lines(rows, columns, seen)
+    expect model.is_symmetric(grid.lines())
+  }
+}

@@ -1,0 +1,34 @@
+// What the rules say a grid should show, worked out slowly from a whole history of edits. It calls
+// none of the program's functions.
+import ./edits { Edit }
+
+// Expects the stamps to be different. Returns lines in the same form as `Grid.lines`.
+pub fn expected_lines(rows: Int, columns: Int, history: [Edit]) -> List<Text> {
+  var symbols = List.filled(rows, List.filled(columns, Text(".")))
+  var is_black = List.filled(rows, List.filled(columns, false))
+  for change in history.sorted_by(each_one => each_one.stamp) {
+    (row, column) = (change.square.row, change.square.column)
+    if change.action is :write(letter) { symbols[row][column] = "{letter}" }
+    if change.action is :erase {
+      symbols[row][column] = "."
+      continue
+    }
+
+    is_black[row][column] = change.action is :block
+    is_black[rows - 1 - row][columns - 1 - column] = change.action is :block
+  }
+
+  for row in 0..rows {
+    for column in 0..columns {
+      if is_black[row][column] { symbols[row][column] = "#" }
+    }
+  }
+
+  symbols.map(line => line.join(" "))
+}
+
+// Reading the lines backward is the same as turning the grid halfway around.
+pub fn is_symmetric(lines: [Text]) -> Bool {
+  blocks = lines.join("\n").bytes.map(byte => byte == '#')
+  blocks == blocks.reversed()
+}
