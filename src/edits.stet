@@ -2,7 +2,7 @@
 import ./stamps { Stamp }
 
 // Rows and columns count from 0, at the top left.
-pub data Square { row: Int, column: Int }
+pub data Square { row: Size, column: Size }
 
 Square is Ordered
 

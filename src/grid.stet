@@ -3,44 +3,109 @@
 // A square and its opposite share one record of whether they're blocks, so no merge can tell them
 // apart. Letters have a record for each square, which a block hides but doesn't change. Each record
 // keeps the latest edit that has a say in it.
+part proofs/grid
+
 import ./edits { Edit, Letter, Square }
 
 pub type Side = Size where it >= 1
 pub data Dimensions { rows: Side, columns: Side }
 
 pub fn Dimensions.has(self, square: Square) -> Bool {
-  0 <= square.row < @rows and 0 <= square.column < @columns
+  square.row < @rows and square.column < @columns
 }
 
-// Where the square lands when the grid is turned halfway around.
-pub fn Dimensions.opposite(self, square: Square) -> Square {
-  Square { row: @rows - 1 - square.row, column: @columns - 1 - square.column }
-}
+type Position = (Int, Int)  // a row and a column
 
-// Names a square and its opposite by whichever comes first.
-fn Dimensions.pair(self, square: Square) -> Square { min(square, @opposite(square)) }
+fn position(square: Square) -> Position { (square.row, square.column) }
+
+// Names a square, and the one that it lands on when the grid is turned halfway around, by whichever
+// comes first.
+fn Dimensions.pair(self, square: Square) -> Position {
+  min(position(square), (@rows - 1 - square.row, @columns - 1 - square.column))
+}
 
 pub type Content = black | empty | letter(Letter)
 
 pub type Grid {
   pub readonly dimensions: Dimensions,
-  blocks: Map<Square, Edit>,   // by pair
-  letters: Map<Square, Edit>,  // by square
+  blocks: Map<Position, Edit>,   // by pair
+  letters: Map<Position, Edit>,  // by square
 }
+  // An edit is only kept in its own records, and it has had its say in both of them.
+  claim every pair, winner in @blocks {
+    winner.action.sets_block()
+      and pair == @dimensions.pair(winner.square)
+      and (not winner.action.sets_letter() or is_up_to(@letters, position(winner.square), winner))
+  }
+
+  claim every square, winner in @letters {
+    winner.action.sets_letter()
+      and square == position(winner.square)
+      and (not winner.action.sets_block()
+        or is_up_to(@blocks, @dimensions.pair(winner.square), winner))
+  }
 
 pub fn Grid.new(dimensions: Dimensions) -> Grid {
+  claim result.dimensions == dimensions
+  claim every change: Edit { not result.holds(change) }
+
   Grid { dimensions, blocks: Map(), letters: Map() }
+}
+
+// Whether the edit is the current winner of any record.
+pub fn Grid.holds(self, change: Edit) -> Bool {
+  @blocks.get(@dimensions.pair(change.square)) == change
+    or @letters.get(position(change.square)) == change
+}
+
+spec fn is_up_to(winners: Map<Position, Edit>, key: Position, change: Edit) -> Bool {
+  winners.get(key) is some(winner) and not change.is_after(winner)
+}
+
+// Whether this copy has no need of the edit: wherever it has a say, it or a later edit has won.
+pub spec fn Grid.covers(self, change: Edit) -> Bool {
+  (not change.action.sets_block() or is_up_to(@blocks, @dimensions.pair(change.square), change))
+    and (not change.action.sets_letter() or is_up_to(@letters, position(change.square), change))
+}
+
+// Whether this copy has taken in all of these edits, and no others.
+pub spec fn Grid.is_merge_of(self, history: [Edit]) -> Bool {
+  (every change in history { @covers(change) })
+    and every change: Edit { not @holds(change) or history.has(change) }
 }
 
 // Returns whether the edit won anything, and so is news to this copy.
 pub fn Grid.merge(edit self, change: Edit) -> Bool {
+  claim result == not (old self).covers(change)
+  claim @dimensions == old @dimensions and @covers(change)
+  claim every other: Edit {
+    if (old self).covers(other) { @covers(other) }
+  }
+
+  claim every other: Edit {
+    if @holds(other) { (old self).holds(other) or (result and other == change) }
+  }
+
   pair = @dimensions.pair(change.square)
   won_block = change.action.sets_block() and keep_later(edit @blocks, pair, change)
-  won_letter = change.action.sets_letter() and keep_later(edit @letters, change.square, change)
+  won_letter =
+    change.action.sets_letter() and keep_later(edit @letters, position(change.square), change)
   won_block or won_letter
 }
 
-fn keep_later(edit winners: Map<Square, Edit>, key: Square, change: Edit) -> Bool {
+fn keep_later(edit winners: Map<Position, Edit>, key: Position, change: Edit) -> Bool {
+  claim result == not is_up_to(old winners, key, change)
+  claim winners.get(key) == if result { change } else { (old winners).get(key) }
+  claim every other: Position {
+    other == key or winners.get(other) == (old winners).get(other)
+  }
+
+  claim every place: Position {
+    every other: Edit {
+      if is_up_to(old winners, place, other) { is_up_to(winners, place, other) }
+    }
+  }
+
   if winners.get(key) is some(winner) and not change.is_after(winner) { return false }
   winners[key] = change
   true
@@ -51,7 +116,7 @@ pub fn Grid.content(self, square: Square) -> Content {
     return :black
   }
 
-  if @letters.get(square) is some(winner) and winner.action is :write(letter) {
+  if @letters.get(position(square)) is some(winner) and winner.action is :write(letter) {
     return :letter(letter)
   }
 
