@@ -15,6 +15,10 @@ pub type Kind =
 // Either kind says that the sender has merged the edits, and has saved those that it needs.
 pub data Message { from: NodeId, to: NodeId, kind: Kind, edits: List<Edit> }
 
+pub spec fn Message.carries(self, peer: Int, change: Edit) -> Bool {
+  @to == peer and @edits.has(change)
+}
+
 // The host has to append `save` to the node's journal before it sends anything or shows the grid.
 pub data Effects { save: List<Edit>, send: List<Message> }
 
@@ -24,21 +28,97 @@ pub type Node {
   latest: Stamp?,                // the greatest stamp that the node has seen
   unconfirmed: List<Set<Edit>>,  // for each peer, the edits that it may still lack
 }
+  claim @id < @unconfirmed.size
+  claim every change: Edit {
+    if @grid.holds(change) { @latest is some(stamp) and stamp >= change.stamp }
+  }
+
+pub spec fn Node.node_count(self) -> Int { @unconfirmed.size }
+
+// Whether the node will keep offering this edit to the peer.
+pub spec fn Node.owes(self, peer: Int, change: Edit) -> Bool {
+  0 <= peer < @unconfirmed.size and @unconfirmed[peer].has(change)
+}
+
+// Whether this is the same node as `before`, with nothing forgotten, and nothing new but `news`.
+pub spec fn Node.extends(self, before: Node, news: [Edit]) -> Bool {
+  @id == before.id
+    and @node_count() == before.node_count()
+    and @grid.dimensions == before.grid.dimensions
+    and (every change: Edit {
+      if before.grid.covers(change) { @grid.covers(change) }
+    })
+    and (every change in news { @grid.covers(change) })
+    and every change: Edit {
+      if @grid.holds(change) { before.grid.holds(change) or news.has(change) }
+    }
+}
+
+// Whether the node holds the edit, and takes it that the peer has no need of it.
+pub spec fn Node.has_passed_on(self, peer: NodeId, change: Edit) -> Bool {
+  peer != @id and peer < @node_count() and @grid.holds(change) and not @owes(peer, change)
+}
+
+// Whether the message goes from this node to one of the group, and tells the truth.
+pub spec fn Node.may_send(self, message: Message) -> Bool {
+  message.from == @id
+    and message.to < @node_count()
+    and every change in message.edits { @grid.covers(change) }
+}
 
 // Starts a node for the first time, or again after a crash. Only the journal survives a crash, so
 // the node can't know what its peers have, and offers them its whole grid.
 pub fn Node.start(id: NodeId, node_count: Size, dimensions: Dimensions, journal: [Edit]) -> Node {
   require id < node_count
+  claim result.id == id and result.node_count() == node_count
+  claim result.grid.dimensions == dimensions and result.grid.is_merge_of(journal)
+  claim every peer: NodeId {
+    every change: Edit { not result.has_passed_on(peer, change) }
+  }
 
   unconfirmed = List.filled(node_count, Set<Edit>())
   var node = Node { id, grid: Grid(dimensions), latest: none, unconfirmed }
-  for change in journal { _ = node.take_in(change) }
+  for done, change in journal {
+    invariant node.id == id and node.node_count() == node_count
+    invariant node.grid.dimensions == dimensions and node.grid.is_merge_of(journal[..done])
+    invariant every peer: NodeId {
+      every other: Edit { not node.has_passed_on(peer, other) }
+    }
+
+    _ = node.take_in(change)
+  }
+
   node
 }
 
 // Makes an edit for the person at this node. `now` is what the node's own clock says.
 pub fn Node.make_edit(edit self, square: Square, action: Action, now: Moment) -> Effects {
   require @grid.dimensions.has(square)
+  claim result.save is [made]
+    and made.square == square
+    and made.action == action
+    and made.stamp.author == @id
+
+  // The edit sorts after all that the node has seen, whatever its clock says.
+  claim every seen: Edit {
+    if (old self).grid.covers(seen) { result.save[0].stamp > seen.stamp }
+  }
+
+  // So its author sees it take effect.
+  claim match action {
+    :write(letter) => @grid.content(square) == :letter(letter)
+    :erase => @grid.content(square) is not :letter(_)
+    :block => @grid.content(square) is :black
+    :clear => @grid.content(square) is not :black
+  }
+
+  claim @extends(old self, result.save)
+  claim every message in result.send { @may_send(message) and message.edits == result.save }
+  claim every peer: NodeId {
+    every change: Edit {
+      if @has_passed_on(peer, change) { (old self).has_passed_on(peer, change) }
+    }
+  }
 
   change = Edit { stamp: next_stamp(@latest, now, @id), square, action }
   _ = @take_in(change)
@@ -55,6 +135,25 @@ pub fn Node.make_edit(edit self, square: Square, action: Action, now: Moment) ->
 
 pub fn Node.receive(edit self, message: Message) -> Effects {
   require message.to == @id, message.from < @unconfirmed.size
+  claim @extends(old self, result.save)
+  claim every change in result.save { message.edits.has(change) }
+  claim every reply in result.send { @may_send(reply) and reply.edits == message.edits }
+  claim if message.kind is :offer {
+    result.send is [reply] and reply.kind is :receipt and reply.to == message.from
+  } else {
+    result.send.is_empty() and result.save.is_empty()
+  }
+
+  // Only a peer's own word stops the offers to it.
+  claim every change in message.edits { not @owes(message.from, change) }
+  claim every peer: NodeId {
+    every change: Edit {
+      if @has_passed_on(peer, change) {
+        (old self).has_passed_on(peer, change)
+          or (peer == message.from and message.edits.has(change))
+      }
+    }
+  }
 
   var effects = Effects { save: [], send: [] }
   if message.kind is :offer {
@@ -71,12 +170,52 @@ pub fn Node.receive(edit self, message: Message) -> Effects {
 }
 
 // Whether the host needs to keep calling `offer_again`.
-pub fn Node.is_waiting(self) -> Bool { @unconfirmed.any(changes => not changes.is_empty()) }
+pub fn Node.is_waiting(self) -> Bool {
+  claim every peer: NodeId {
+    every change: Edit {
+      if @owes(peer, change) { result }
+    }
+  }
+
+  @unconfirmed.any(changes => not changes.is_empty())
+}
 
 // Offers each peer what it hasn't confirmed, apart from edits that have since been replaced.
 pub fn Node.offer_again(edit self) -> List<Message> {
+  claim @id == old @id and @node_count() == (old self).node_count() and identical(@grid, old @grid)
+  claim every offer in result {
+    @may_send(offer)
+      and offer.kind is :offer
+      and every change in offer.edits { @grid.holds(change) }
+  }
+
+  claim every peer: NodeId {
+    every change: Edit {
+      @owes(peer, change) == ((old self).owes(peer, change) and @grid.holds(change))
+    }
+  }
+
+  claim every peer: NodeId {
+    every change: Edit {
+      if @owes(peer, change) { result.any(offer => offer.carries(peer, change)) }
+    }
+  }
+
   var offers = List<Message>()
   for peer in 0..@unconfirmed.size {
+    invariant every other: NodeId {
+      every change: Edit {
+        @owes(other, change)
+          == ((old self).owes(other, change) and (other >= peer or @grid.holds(change)))
+      }
+    }
+
+    invariant every other in 0..peer {
+      every change: Edit {
+        if @owes(other, change) { offers.any(offer => offer.carries(other, change)) }
+      }
+    }
+
     changes = @unconfirmed[peer].keys().filter(change => @grid.holds(change))
     @unconfirmed[peer] = Set.of(changes)
     if not changes.is_empty() {
@@ -89,11 +228,27 @@ pub fn Node.offer_again(edit self) -> List<Message> {
 
 // Merges an edit, and returns whether it was news.
 fn Node.take_in(edit self, change: Edit) -> Bool {
+  claim @grid.covers(change)
+  claim if result { @extends(old self, [change]) } else { @extends(old self, []) }
+  claim every peer: NodeId {
+    every other: Edit {
+      if @has_passed_on(peer, other) { (old self).has_passed_on(peer, other) }
+    }
+  }
+
   if not @grid.merge(change) { return false }
 
   // An edit that isn't news lost to a later one, so the clock is already past it.
   @latest = max(@latest else change.stamp, change.stamp)
   for peer in 0..@unconfirmed.size {
+    invariant every other: NodeId {
+      every owed: Edit {
+        if (old self).owes(other, owed) { @owes(other, owed) }
+      }
+    }
+
+    invariant every other in 0..peer { other == @id or @owes(other, change) }
+
     if peer != @id { @unconfirmed[peer].add(change) }
   }
 
