@@ -4,8 +4,10 @@
 //
 // A step saves first, and then sends. So a crash partway through one is the same as a crash before
 // it, or else a crash after it that also loses its messages.
+part proofs/cluster
+
 import ./edits { Action, Edit, Square }
-import ./grid { Dimensions }
+import ./grid { Dimensions, same_edits_cover_the_same }
 import ./node { Message, Node }
 import ./stamps { NodeId }
 
@@ -20,6 +22,10 @@ pub type Machine {
 type Wire { messages: Map<MessageId, Message> = Map(), next_id: MessageId = 0 }
 
 fn Wire.send(edit self, messages: [Message]) -> List<MessageId> {
+  claim every id, message in @messages {
+    (old @messages).get(id) == message or messages.has(message)
+  }
+
   var ids = List<MessageId>()
   for message in messages {
     @messages[@next_id] = message
@@ -36,6 +42,50 @@ pub type Cluster {
   pub readonly history: List<Edit> = [],  // every edit that was made, which no node can read
   wire: Wire = Wire {},
 }
+  claim every id, machine in @machines {
+    machine.node.id == id
+      and machine.node.node_count() == @machines.size
+      and machine.node.grid.dimensions == @dimensions
+  }
+
+  // All that a node shows is on its disk.
+  claim every machine in @machines { machine.node.grid.is_merge_of(machine.journal) }
+
+  // No edit is made up, and none is lost.
+  claim every machine in @machines {
+    every change in machine.journal { @history.has(change) }
+  }
+
+  claim every change in @history {
+    change.stamp.author < @machines.size and @machines[change.stamp.author].node.grid.covers(change)
+  }
+
+  // A message is still true however late it comes, since its sender never forgets.
+  claim every _, message in @wire.messages {
+    message.from < @machines.size
+      and @machines[message.from].node.may_send(message)
+      and every change in message.edits { @history.has(change) }
+  }
+
+  // A node only stops offering an edit to a peer that has no need of it.
+  claim every machine in @machines {
+    every peer in 0..@machines.size {
+      every change: Edit {
+        if machine.node.has_passed_on(peer, change) { @machines[peer].node.grid.covers(change) }
+      }
+    }
+  }
+
+  // Nothing makes a node forget an edit that it has seen, or takes one out of the history.
+  claim every method {
+    @machines.size == old @machines.size
+      and (old @history).is_prefix_of(@history)
+      and every id, before in old @machines {
+        every change: Edit {
+          if before.node.grid.covers(change) { @machines[id].node.grid.covers(change) }
+        }
+      }
+  }
 
 pub fn Cluster.new(node_count: Size, dimensions: Dimensions) -> Cluster {
   machines =
@@ -52,6 +102,10 @@ pub fn Cluster.make_edit(
   now: Moment,
 ) -> List<MessageId> {
   require id < @machines.size and @machines[id].is_up
+  claim @history.last() is some(made)
+    and @history == old @history + [made]
+    and made.square == square
+    and made.action == action
 
   effects = @machines[id].node.make_edit(square, action, now)
   @machines[id].journal.extend(effects.save)
@@ -85,7 +139,15 @@ pub fn Cluster.crash(edit self, id: NodeId) { @machines[id].is_up = false }
 
 // Replaces the node with a new one, which knows only what's in the journal.
 pub fn Cluster.restart(edit self, id: NodeId) {
-  @machines[id].node = Node.start(id, @machines.size, @dimensions, @machines[id].journal)
+  claim every square: Square {
+    if @dimensions.has(square) {
+      @machines[id].node.grid.content(square) == (old self).machines[id].node.grid.content(square)
+    }
+  }
+
+  node = Node.start(id, @machines.size, @dimensions, @machines[id].journal)
+  proof same_edits_cover_the_same(@machines[id].node.grid, node.grid, @machines[id].journal)
+  @machines[id].node = node
   @machines[id].is_up = true
 }
 

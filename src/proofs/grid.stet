@@ -9,6 +9,15 @@ pub proof fn same_edits_show_the_same(a: Grid, b: Grid, history: [Edit], square:
   claim a.content(square) == b.content(square)
 }
 
+// So a grid that's rebuilt from the same edits has forgotten nothing.
+pub proof fn same_edits_cover_the_same(a: Grid, b: Grid, history: [Edit]) {
+  require a.dimensions == b.dimensions, a.is_merge_of(history), b.is_merge_of(history)
+
+  claim every change: Edit {
+    if a.covers(change) { b.covers(change) }
+  }
+}
+
 // Whether the edit was made on this square or on the one across from it.
 spec fn is_on_pair(dimensions: Dimensions, change: Edit, square: Square) -> Bool {
   change.square == square

@@ -1,0 +1,21 @@
+// Convergence. These hold of every Cluster, and so after any run of losses, repeats and crashes.
+part of cluster
+
+// Once no node has anything left to offer, each has merged every edit that was ever made.
+pub proof fn quiet_nodes_have_every_edit(cluster: Cluster, id: NodeId) {
+  require cluster.is_quiet(), id < cluster.machines.size
+
+  claim cluster.machines[id].node.grid.is_merge_of(cluster.history)
+}
+
+// So they all show the same grid.
+pub proof fn quiet_nodes_agree(cluster: Cluster, a: NodeId, b: NodeId, square: Square) {
+  require cluster.is_quiet(), a < cluster.machines.size, b < cluster.machines.size
+  require cluster.dimensions.has(square)
+
+  claim cluster.machines[a].node.grid.content(square)
+    == cluster.machines[b].node.grid.content(square)
+
+  quiet_nodes_have_every_edit(cluster, a)
+  quiet_nodes_have_every_edit(cluster, b)
+}
