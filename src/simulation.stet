@@ -1,0 +1,195 @@
+// Runs a cluster in simulated time, on a network that loses, delays and repeats messages. The same
+// steps always give the same run.
+import random
+import ./cluster { Cluster, MessageId }
+import ./edits { Action, Edit, Square }
+import ./grid { Dimensions }
+import ./node { Message }
+import ./stamps { NodeId }
+
+pub type Percent = Int where 0 <= it <= 100, "has to be from 0 to 100"
+pub type Span = Duration where it >= 0s, "can't be negative"
+
+pub type Step =
+  | make_edit(NodeId, Square, Action)
+  | crash(NodeId)
+  | restart(NodeId)
+  | set_clock(NodeId, Duration)  // how far it's ahead of the true time
+  | split(List<NodeId>)          // cuts these nodes off from the rest
+  | heal
+  | set_seed(u64)
+  | set_loss(Percent)
+  | set_repeat(Percent)
+  | set_delay(Span)  // the longest that a message takes
+  | wait(Span)
+  | settle  // heals, restarts every node that's down, and waits until nothing more happens
+
+// Why a step can't be taken.
+pub table Refusal | message: Str {
+  node_is_down    | "that node is down"
+  node_is_up      | "that node is already up"
+  total_loss      | "the nodes can't settle while every message is lost"
+  out_of_time     | "a clock would be more than 18,000 years from the start"
+}
+
+pub type Fate = delivered | lost | cut_off | receiver_down
+
+// What a watcher is told, just after it has happened.
+pub type Event = edited(Edit) | carried(Message, Fate) | crashed(NodeId) | restarted(NodeId)
+
+pub data Counts { sent: Int = 0, repeated: Int = 0, dropped: Int = 0, crashes: Int = 0 }
+
+type Task = arrive(MessageId, will_repeat: Bool) | offer_again(NodeId)
+type Pending { due: Moment, number: Int, task: Task }
+
+fn is_sooner(a: Pending, b: Pending) -> Bool { (a.due, a.number) < (b.due, b.number) }
+
+pub type Simulation {
+  pub readonly cluster: Cluster,
+  pub readonly now: Moment = Moment.epoch(),  // the true time, which no node can read
+  pub readonly counts: Counts = Counts {},
+  clock_offsets: List<Duration>,
+  has_timer: List<Bool>,
+  cut_off: Set<NodeId> = Set(),
+  loss: Percent = 0,
+  repeat: Percent = 0,
+  delay: Span = 50ms,
+  rng: random.Rng = random.new(0),
+  agenda: Heap<Pending> = Heap(),
+  scheduled: Int = 0,
+}
+
+pub fn Simulation.new(node_count: Size, dimensions: Dimensions) -> Simulation {
+  Simulation {
+    cluster: Cluster(node_count, dimensions),
+    clock_offsets: List.filled(node_count, 0s),
+    has_timer: List.filled(node_count, false),
+  }
+}
+
+pub fn Simulation.run<E>(edit self, step: Step, watch: fn(Simulation, Event) fails E) {
+  match step {
+    :make_edit(id, square, action) => @make_edit(id, square, action, watch)
+    :crash(id) => @crash(id, watch)
+    :restart(id) => @restart(id, watch)
+    :set_clock(id, offset) => @clock_offsets[id] = offset
+    :split(ids) => @cut_off = Set.of(ids)
+    :heal => @cut_off.clear()
+    :set_seed(seed) => @rng = random.new(seed)
+    :set_loss(loss) => @loss = loss
+    :set_repeat(repeat) => @repeat = repeat
+    :set_delay(delay) => @delay = delay
+    :wait(span) => @wait(span, watch)
+    :settle => @settle(watch)
+  }
+}
+
+pub fn Simulation.is_up(self, id: NodeId) -> Bool { @cluster.machines[id].is_up }
+
+fn Simulation.make_edit<E>(
+  edit self,
+  id: NodeId,
+  square: Square,
+  action: Action,
+  watch: fn(Simulation, Event) fails E,
+) {
+  if not @is_up(id) { fail Refusal.node_is_down }
+  @send(id, @cluster.make_edit(id, square, action, @time_in(@clock_offsets[id])))
+  watch(self, :edited(@cluster.history[@cluster.history.size - 1]))
+}
+
+fn Simulation.crash<E>(edit self, id: NodeId, watch: fn(Simulation, Event) fails E) {
+  if not @is_up(id) { fail Refusal.node_is_down }
+  @cluster.crash(id)
+  @counts.crashes += 1
+  watch(self, :crashed(id))
+}
+
+fn Simulation.restart<E>(edit self, id: NodeId, watch: fn(Simulation, Event) fails E) {
+  if @is_up(id) { fail Refusal.node_is_up }
+  @cluster.restart(id)
+  @send(id, @cluster.offer_again(id))
+  watch(self, :restarted(id))
+}
+
+fn Simulation.wait<E>(edit self, span: Span, watch: fn(Simulation, Event) fails E) {
+  end = @time_in(span)
+  while @agenda.peek() is some(next) and next.due <= end { @run_next(watch) }
+  @now = end
+}
+
+// Messages are still lost, delayed and repeated meanwhile.
+fn Simulation.settle<E>(edit self, watch: fn(Simulation, Event) fails E) {
+  if @loss == 100 { fail Refusal.total_loss }
+  @cut_off.clear()
+  for id in 0..@cluster.machines.size {
+    if not @is_up(id) { @restart(id, watch) }
+  }
+
+  while not @agenda.is_empty() { @run_next(watch) }
+}
+
+fn Simulation.run_next<E>(edit self, watch: fn(Simulation, Event) fails E) {
+  next = @agenda.pop(is_sooner) else panic("the caller saw a task")
+  @now = next.due
+  match next.task {
+    :arrive(id, will_repeat) => @arrive(id, will_repeat, watch)
+    :offer_again(id) => {
+      @has_timer[id] = false
+      if @is_up(id) { @send(id, @cluster.offer_again(id)) }
+    }
+  }
+}
+
+fn Simulation.arrive<E>(
+  edit self,
+  id: MessageId,
+  will_repeat: Bool,
+  watch: fn(Simulation, Event) fails E,
+) {
+  message = copy @cluster.message(id)
+  fate = @choose_fate(message)
+  if fate is :delivered { @send(message.to, @cluster.deliver(id)) } else { @counts.dropped += 1 }
+
+  if will_repeat {
+    @counts.repeated += 1
+    @schedule(@choose_delay(), :arrive(id, will_repeat: false))
+  } else {
+    @cluster.discard(id)
+  }
+
+  watch(self, :carried(message, fate))
+}
+
+fn Simulation.choose_fate(edit self, message: Message) -> Fate {
+  if @cut_off.has(message.from) != @cut_off.has(message.to) { return :cut_off }
+  if not @is_up(message.to) { return :receiver_down }
+  if @rng.below(100) < @loss { :lost } else { :delivered }
+}
+
+fn Simulation.choose_delay(edit self) -> Duration { @rng.between(0, @delay.ms()) * 1ms }
+
+// Ends a node's step: puts its messages on their way, and sets its timer if it needs one.
+fn Simulation.send(edit self, sender: NodeId, ids: [MessageId]) {
+  for id in ids {
+    @counts.sent += 1
+    will_repeat = @rng.below(100) < @repeat
+    @schedule(@choose_delay(), :arrive(id, will_repeat))
+  }
+
+  // The timer outlasts a round trip, so that offers don't pile up on a slow network.
+  if not @has_timer[sender] and @cluster.machines[sender].node.is_waiting() {
+    @has_timer[sender] = true
+    @schedule(@delay * 2 + 100ms, :offer_again(sender))
+  }
+}
+
+fn Simulation.schedule(edit self, delay: Duration, task: Task) {
+  @agenda.push(Pending { due: @time_in(delay), number: @scheduled, task }, is_sooner)
+  @scheduled += 1
+}
+
+// `@now + offset` would stop at the end of a Moment's range, and a run would never get past it.
+fn Simulation.time_in(self, offset: Duration) -> Moment {
+  Moment.checked_from_micros(@now.micros() + offset.micros()) else fail Refusal.out_of_time
+}
