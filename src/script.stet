@@ -1,0 +1,154 @@
+// Reads a script, which has one command on each line. README.md lists the commands.
+import time
+import ./edits { Action, Letter, Square }
+import ./grid { Dimensions, Side }
+import ./simulation { Percent, Span, Step }
+import ./stamps { NodeId }
+
+pub type Command = show | step(Step)
+
+pub data Script {
+  dimensions: Dimensions,
+  names: List<Text>,               // by node
+  commands: List<(Int, Command)>,  // each with its line number
+}
+
+pub data Mistake { line_number: Int, message: Text }
+
+// A mistake whose line isn't known yet.
+type Invalid { message: Text }
+
+fn invalid(message: Str) -> Invalid { Invalid { message } }
+
+pub fn parse(text: Str) -> Script {
+  var dimensions: Dimensions? = none, script: Script? = none
+  lines = text.lines()
+  for index, line in lines {
+    words = line.cut('#').0.words().list()
+    if words.is_empty() { continue }
+    {
+      if edit script is some(started) {
+        for command in started.parse_line(words) { started.commands.push((index + 1, command)) }
+      } else if dimensions is some(known) {
+        script = Script { dimensions: known, names: parse_nodes(words), commands: [] }
+      } else {
+        dimensions = parse_grid(words)
+      }
+    } catch Invalid(e) {
+      fail Mistake { line_number: index + 1, message: e.message }
+    }
+  }
+
+  script else fail Mistake {
+    line_number: lines.size + 1,
+    message: "a script has to begin with `grid` and `nodes`",
+  }
+}
+
+fn parse_grid(words: [Str]) -> Dimensions {
+  ["grid", rows, columns] = words else fail invalid("expected `grid ROWS COLUMNS`")
+  Dimensions { rows: parse_side(rows), columns: parse_side(columns) }
+}
+
+fn parse_side(word: Str) -> Side {
+  if word.to_int() is some(number) and Side.of(number) is some(side) { return side }
+  fail invalid("{word} isn't a number of rows or columns")
+}
+
+fn parse_nodes(words: [Str]) -> List<Text> {
+  ["nodes", _, ..] = words else fail invalid("expected `nodes NAME...`")
+  var names = Set<Text>()
+  for name in words[1..] {
+    if not names.add(name) { fail invalid("two nodes are named {name}") }
+  }
+
+  names.into_list()
+}
+
+fn Script.parse_line(self, words: [Str]) -> List<Command> {
+  match words {
+    ["show"] => [:show]
+    ["type", name, row, column, letters] => @parse_word(@node(name), @square(row, column), letters)
+    else => [:step(@parse_step(words))]
+  }
+}
+
+// A word goes across, and each of its letters is a separate edit.
+fn Script.parse_word(self, id: NodeId, first: Square, word: Str) -> List<Command> {
+  var commands = List<Command>()
+  for offset, character in word.upper_ascii().char_list() {
+    letter = Letter.of(character) else fail invalid("{word} isn't made of the letters A to Z")
+    if offset >= @dimensions.columns - first.column { fail invalid("{word} runs off the grid") }
+    square = Square { row: first.row, column: first.column + offset }
+    commands.push(:step(:make_edit(id, square, :write(letter))))
+  }
+
+  commands
+}
+
+fn Script.parse_step(self, words: [Str]) -> Step {
+  match words {
+    ["erase", name, row, column] => :make_edit(@node(name), @square(row, column), :erase)
+    ["block", name, row, column] => :make_edit(@node(name), @square(row, column), :block)
+    ["clear", name, row, column] => :make_edit(@node(name), @square(row, column), :clear)
+    ["crash", name] => :crash(@node(name))
+    ["restart", name] => :restart(@node(name))
+    ["clock", name, offset] => :set_clock(@node(name), parse_duration(offset))
+    ["split", _, ..] => :split(words[1..].map(name => @node(name)))
+    ["heal"] => :heal
+    ["seed", seed] =>
+      :set_seed(seed.to_u64() else fail invalid("{seed} isn't a number from 0 to 2^64 - 1"))
+    ["loss", percent] => :set_loss(parse_percent(percent))
+    ["repeat", percent] => :set_repeat(parse_percent(percent))
+    ["delay", span] => :set_delay(parse_span(span))
+    ["wait", span] => :wait(parse_span(span))
+    ["settle"] => :settle
+    else => fail invalid(usage(words[0]))
+  }
+}
+
+fn usage(command: Str) -> Text {
+  match command {
+    "type" => "expected `type NODE ROW COLUMN LETTERS`"
+    "erase" | "block" | "clear" => "expected `{command} NODE ROW COLUMN`"
+    "crash" | "restart" => "expected `{command} NODE`"
+    "clock" => "expected `clock NODE OFFSET`"
+    "split" => "expected `split NODE...`"
+    "seed" => "expected `seed NUMBER`"
+    "loss" | "repeat" => "expected `{command} PERCENT`"
+    "delay" | "wait" => "expected `{command} TIME`"
+    "heal" | "settle" | "show" => "expected nothing after `{command}`"
+    "grid" | "nodes" => "`{command}` can only be given once"
+    else => "there's no command named {command}"
+  }
+}
+
+fn Script.node(self, name: Str) -> NodeId {
+  @names.find_where(known => known == name) else fail invalid("there's no node named {name}")
+}
+
+// A script counts rows and columns from 1.
+fn Script.square(self, row: Str, column: Str) -> Square {
+  if row.to_int() is some(down)
+      and 1 <= down <= @dimensions.rows
+      and column.to_int() is some(across)
+      and 1 <= across <= @dimensions.columns {
+    return Square { row: down - 1, column: across - 1 }
+  }
+
+  fail invalid("there's no square at row {row}, column {column}")
+}
+
+fn parse_percent(word: Str) -> Percent {
+  digits = word.strip_suffix("%") else word
+  if digits.to_int() is some(number) and Percent.of(number) is some(percent) { return percent }
+  fail invalid("{word} isn't a whole percentage from 0 to 100")
+}
+
+fn parse_duration(word: Str) -> Duration {
+  time.parse_duration(word) else fail invalid("{word} isn't a length of time, such as 250ms or 2h")
+}
+
+fn parse_span(word: Str) -> Span {
+  Span.of(parse_duration(word)) else fail invalid("{word} is negative")
+}

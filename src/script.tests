@@ -1,0 +1,61 @@
+const header = "grid 2 3\nnodes ann bob\n"
+
+fn step_of(line: Str) -> Step {
+  [(3, :step(step))] = parse(header + line).commands else panic("expected one step")
+  step
+}
+
+test step_of {
+  "type bob 2 3 q"   => :make_edit(1, Square { row: 1, column: 2 }, :write('Q'))
+  "erase ann 1 2"    => :make_edit(0, Square { row: 0, column: 1 }, :erase)
+  "block ann 1 2"    => :make_edit(0, Square { row: 0, column: 1 }, :block)
+  "clear ann 1 2"    => :make_edit(0, Square { row: 0, column: 1 }, :clear)
+  "crash bob"        => :crash(1)
+  "restart bob"      => :restart(1)
+  "clock bob -1h30m" => :set_clock(1, -90m)
+  "clock bob +2h"    => :set_clock(1, 2h)
+  "split bob ann"    => :split([1, 0])
+  "heal"             => :heal
+  "seed 7"           => :set_seed(7)
+  "loss 100%"        => :set_loss(100)
+  "repeat 0"         => :set_repeat(0)
+  "delay 0s"         => :set_delay(0s)
+  "wait 1.5s"        => :wait(1500ms)
+  " settle # done"   => :settle
+}
+
+test "a word goes across, and comments and blank lines keep their numbers" {
+  script = parse("# A puzzle\r\ngrid 2 3\r\n\r\nnodes ann bob\r\ntype ann 2 2 Hi\r\nshow")
+  expect script.dimensions == Dimensions { rows: 2, columns: 3 } and script.names == ["ann", "bob"]
+  expect script.commands == [
+    (5, :step(:make_edit(0, Square { row: 1, column: 1 }, :write('H')))),
+    (5, :step(:make_edit(0, Square { row: 1, column: 2 }, :write('I')))),
+    (6, :show),
+  ]
+}
+
+fn mistake_in(text: Str) -> Text {
+  _ = parse(text) catch e { return "{e.line_number}: {e.message}" }
+  "none"
+}
+
+test mistake_in {
+  ""                          => "1: a script has to begin with `grid` and `nodes`"
+  "nodes ann"                 => "1: expected `grid ROWS COLUMNS`"
+  "grid 0 3"                  => "1: 0 isn't a number of rows or columns"
+  "grid 2 3\nnodes"           => "2: expected `nodes NAME...`"
+  "grid 2 3\nnodes a a"       => "2: two nodes are named a"
+  header + "grid 2 3"         => "3: `grid` can only be given once"
+  header + "jump"             => "3: there's no command named jump"
+  header + "block ann 1"      => "3: expected `block NODE ROW COLUMN`"
+  header + "block cy 1 1"     => "3: there's no node named cy"
+  header + "block ann 3 1"    => "3: there's no square at row 3, column 1"
+  header + "block ann 1 0"    => "3: there's no square at row 1, column 0"
+  header + "block ann 1 4"    => "3: there's no square at row 1, column 4"
+  header + "type ann 1 2 cat" => "3: cat runs off the grid"
+  header + "type ann 1 1 né"  => "3: né isn't made of the letters A to Z"
+  header + "loss 101%"        => "3: 101% isn't a whole percentage from 0 to 100"
+  header + "seed -1"          => "3: -1 isn't a number from 0 to 2^64 - 1"
+  header + "wait -1s"         => "3: -1s is negative"
+  header + "wait soon"        => "3: soon isn't a length of time, such as 250ms or 2h"
+}
