@@ -1,0 +1,102 @@
+// Plays a script on a simulation, and puts what happens into words.
+import time
+import unicode
+import ./edits { Edit }
+import ./node { Message }
+import ./script { Mistake, Script }
+import ./simulation { Event, Refusal, Simulation }
+
+// Gives `print` whole lines. With `is_traced`, they include one for every event.
+pub fn play<E>(script: Script, is_traced: Bool, print: fn(Str) fails E) {
+  var simulation = Simulation(script.names.size, script.dimensions)
+  for (line_number, command) in script.commands {
+    match command {
+      :show => print(grids(simulation, script.names))
+      :step(step) => {
+        simulation.run(step, (state, event) => if is_traced {
+          print("{since_start(state.now).pad_start(9)}  {describe(event, script.names)}\n")
+        }) catch Refusal(refusal) {
+          fail Mistake { line_number, message: refusal.message }
+        }
+
+        if step is :settle { print(verdict(simulation)) }
+      }
+    }
+  }
+}
+
+fn since_start(moment: Moment) -> Text { time.format_duration(moment - Moment.epoch()) }
+
+// Every node's grid, side by side.
+fn grids(simulation: Simulation, names: [Text]) -> Text {
+  var rows = List.filled(1 + simulation.cluster.dimensions.rows, List<Text>())
+  for id, machine in simulation.cluster.machines {
+    rows[0].push(if machine.is_up { "{names[id]}  " } else { "{names[id]} (down)  " })
+    for row, line in machine.node.grid.lines() {
+      rows[1 + row].push(if machine.is_up { "{line}  " } else { "" })
+    }
+  }
+
+  lines = unicode.format_table(rows, []).lines().map(line => "{line.trim_end()}\n")
+  "At {since_start(simulation.now)}:\n{lines.join("")}\n"
+}
+
+fn verdict(simulation: Simulation) -> Text {
+  machines = simulation.cluster.machines
+  first = machines[0].node.grid.picture()
+  if not simulation.cluster.is_quiet()
+      or machines.any(machine => machine.node.grid.picture() != first) {
+    panic("the nodes settled without agreeing")
+  }
+
+  counts = simulation.counts
+  totals: List<Text> = [
+    simulation.cluster.history.size.with_noun("edit", "edits"),
+    counts.crashes.with_noun("crash", "crashes"),
+    "{counts.sent.with_noun("message", "messages")} sent",
+    "{counts.repeated.with_commas()} repeated",
+    "{counts.dropped.with_commas()} dropped",
+  ]
+
+  "Settled at {since_start(simulation.now)}, and all copies are identical.\nSo far: {totals.join(", ")}.\n\n"
+}
+
+fn describe(event: Event, names: [Text]) -> Text {
+  match event {
+    :edited(change) => describe_edit(change, names)
+    :crashed(id) => "{names[id]} crashes"
+    :restarted(id) => "{names[id]} restarts"
+    :carried(message, fate) => {
+      outcome = match fate {
+        :delivered => "arrives"
+        :lost => "is lost"
+        :cut_off => "is cut off"
+        :receiver_down => "finds the node down"
+      }
+
+      "{describe_message(message, names)} {outcome}"
+    }
+  }
+}
+
+fn describe_edit(change: Edit, names: [Text]) -> Text {
+  deed: Text = match change.action {
+    :write(letter) => "types {letter} at"
+    :erase => "erases"
+    :block => "blocks"
+    :clear => "clears"
+  }
+
+  (square, stamp) = (change.square, change.stamp)
+  place = "{square.row + 1},{square.column + 1}"
+  "{names[stamp.author]} {deed} {place}, stamped {since_start(stamp.time)}+{stamp.counter}"
+}
+
+fn describe_message(message: Message, names: [Text]) -> Text {
+  kind = match message.kind {
+    :offer => "offer of"
+    :receipt => "receipt for"
+  }
+
+  "{names[message.from]} > {names[message.to]}: {kind} {message.edits.size.with_noun("edit", "edits")}"
+}
