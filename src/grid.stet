@@ -7,7 +7,7 @@ part proofs/grid
 
 import ./edits { Edit, Letter, Square }
 
-pub type Side = Size where it >= 1
+pub type Side = Int where 1 <= it <= 1 << 56  // a Size, but not 0
 pub data Dimensions { rows: Side, columns: Side }
 
 pub fn Dimensions.has(self, square: Square) -> Bool {

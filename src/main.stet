@@ -2,6 +2,7 @@
 import cli
 import io
 import system
+import ./generator { Settings }
 import ./player
 import ./script { Mistake }
 
@@ -13,11 +14,21 @@ data Options {
 
 type Command =
   | play(script: cli.FileOrDash)  // play a script of edits and faults, or - for standard input
+  | random(Settings)              // make up a script, and play it
 
 Options is cli.Cli { command as "COMMAND" }
 
 fn report_error(exit_code: u8, message: Str) -> u8 {
   io.report(exit_code, "crossword: {system.unquoted_line(message)}")
+}
+
+fn report_lost_output(reason: io.Error) -> u8 {
+  report_error(3, "the output is incomplete: {reason}")
+}
+
+fn print(text: Str) -> u8 {
+  io.with_stdout(add => add(text)) catch e { return report_lost_output(e) }
+  0
 }
 
 fn play(text: Str, is_traced: Bool) -> u8 {
@@ -27,7 +38,7 @@ fn play(text: Str, is_traced: Bool) -> u8 {
   } catch e {
     return match e {
       Mistake(mistake) => report_error(1, "line {mistake.line_number}: {mistake.message}")
-      io.Error(reason) => report_error(3, "the output is incomplete: {reason}")
+      io.Error(reason) => report_lost_output(reason)
     }
   }
 
@@ -41,6 +52,10 @@ fn main() -> u8 {
       bytes = io.reader_or_stdin(file.path()).read_all() catch e { return report_error(2, "{e}") }
       text = bytes.utf8() else return report_error(1, "the script isn't UTF-8")
       play(text, options.trace)
+    }
+    :random(settings) => {
+      text = generator.generate(settings)
+      if settings.script { print(text) } else { play(text, options.trace) }
     }
   }
 }

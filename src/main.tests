@@ -73,3 +73,19 @@ test "each failure has its message and exit code" with scenarios {
     expect run_command("").exit_code == 2
   })
 }
+
+test "a random run is the same as playing its script, and depends on the seed" with scenarios {
+  with_tool(() => {
+    run = run_command("--trace random --seed 5 --edits 20")
+    expect run.exit_code == 0 and run.stdout.contains("all copies are identical")
+
+    input = run_command("random --seed 5 --edits 20 --script").stdout
+    expect run_command("--trace play -", input: input) == run
+    expect run_command("--trace random --seed 6 --edits 20") != run
+  })
+}
+
+test "a setting that's out of range is refused" with scenarios {
+  option = each("--nodes 0", "--rows 0", "--edits -1", "--loss 101", "--delay=-1s")
+  with_tool(() => { expect run_command("random {option}").exit_code == 2 })
+}

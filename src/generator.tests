@@ -1,0 +1,78 @@
+import ./edits { Edit }
+import ./model
+import ./script
+import ./simulation { Simulation }
+
+// Plays a generated script. After every event, the node that it happened to has to show what the
+// model makes of the edits that it has been given, and in the end that has to be all of them.
+fn check_run(settings: Settings) {
+  parsed = script.parse(generate(settings))
+  var simulation = Simulation(settings.nodes, parsed.dimensions)
+  var seen = List.filled(settings.nodes, Set<Edit>()), made = List<Edit>()
+  for (_, command) in parsed.commands {
+    :step(step) = command else continue
+    simulation.run(step, (state, event) => {
+      id = match event {
+        :edited(change) => {
+          expect seen[change.stamp.author].all(earlier => earlier.stamp < change.stamp)
+          seen[change.stamp.author].add(change)
+          made.push(change)
+          change.stamp.author
+        }
+        :carried(message, fate) => {
+          if fate is :delivered { seen[message.to].extend(message.edits) }
+          message.to
+        }
+        :crashed(id) | :restarted(id) => id
+      }
+
+      lines = state.cluster.machines[id].node.grid.lines()
+      expect model.is_symmetric(lines)
+      expect lines == model.expected_lines(settings.rows, settings.columns, seen[id].keys())
+    })
+  }
+
+  expect made.size == settings.edits and simulation.cluster.is_quiet()
+  expected = model.expected_lines(settings.rows, settings.columns, made)
+  for machine in simulation.cluster.machines { expect machine.node.grid.lines() == expected }
+}
+
+type Few = Int where 1 <= it <= 4
+
+test "any run follows the model at every event, and converges" (
+  seed: u64,
+  nodes: Few,
+  rows: Few,
+  columns: Few,
+  faults: Percent,
+  repeat: Percent,
+  delay_ms: u16,
+  skew_seconds: u32,
+) {
+  delay = Duration.from_ms(delay_ms)
+  skew = Duration.from_seconds(skew_seconds)
+  check_run(Settings {
+    seed,
+    nodes,
+    rows,
+    columns,
+    edits: 20,
+    loss: 40,
+    repeat,
+    delay,
+    skew,
+    crashes: faults,
+    splits: faults,
+  })
+}
+
+test "so does a longer run, with no loss, heavy loss or total loss" {
+  check_run(Settings { edits: 60, loss: each(0, 90, 100) })
+}
+
+test "the default script has every kind of edit and fault" {
+  commands = generate(Settings {}).lines().map(line => line.cut(' ').0)
+  for command in "type block clear erase crash restart split heal clock wait".words() {
+    expect commands.has(command)
+  }
+}
