@@ -7,7 +7,7 @@
 part proofs/cluster
 
 import ./edits { Action, Edit, Square }
-import ./grid { Dimensions, same_edits_cover_the_same }
+import ./grid { Dimensions, same_edits_cover_the_same, same_edits_show_the_same }
 import ./node { Message, Node }
 import ./stamps { NodeId }
 
@@ -146,7 +146,11 @@ pub fn Cluster.restart(edit self, id: NodeId) {
   }
 
   node = Node.start(id, @machines.size, @dimensions, @machines[id].journal)
+  proof same_edits_show_the_same(@machines[id].node.grid, node.grid, @machines[id].journal)
   proof same_edits_cover_the_same(@machines[id].node.grid, node.grid, @machines[id].journal)
+
+  // Dropping the edits that have been replaced keeps restarts from getting ever slower.
+  @machines[id].journal.retain(change => node.grid.holds(change))
   @machines[id].node = node
   @machines[id].is_up = true
 }

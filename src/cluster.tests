@@ -41,6 +41,19 @@ test "an edit that was never sent survives a crash of every node" {
   expect cluster.lines(0) == [". Q ."] and cluster.is_quiet()
 }
 
+test "a restart drops replaced edits from the journal, and the next one still has the rest" {
+  var cluster = Cluster(1, Dimensions { rows: 1, columns: 3 })
+  corner = Square { row: 0, column: 0 }
+  for action in [Action.write('A'), :block, :write('B'), :block] {
+    _ = cluster.make_edit(0, corner, action, Moment.epoch())
+  }
+
+  for _ in 0..2 { cluster.restart(0) }
+  expect cluster.machines[0].journal == cluster.history[2..] and cluster.lines(0) == ["# . #"]
+  _ = cluster.make_edit(0, corner, :clear, Moment.epoch())
+  expect cluster.lines(0) == ["B . ."]
+}
+
 type Below3 = Size where it < 3
 
 // A u8 picks one of the messages in flight. Clocks jump anywhere, and often tie.

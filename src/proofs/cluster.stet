@@ -18,4 +18,9 @@ pub proof fn quiet_nodes_agree(cluster: Cluster, a: NodeId, b: NodeId, square: S
 
   quiet_nodes_have_every_edit(cluster, a)
   quiet_nodes_have_every_edit(cluster, b)
+  same_edits_show_the_same(
+    cluster.machines[a].node.grid,
+    cluster.machines[b].node.grid,
+    cluster.history,
+  )
 }

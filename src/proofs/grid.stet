@@ -2,11 +2,10 @@
 part of grid
 
 // Neither the order of the edits nor their repeats make any difference.
-pub proof fn same_edits_show_the_same(a: Grid, b: Grid, history: [Edit], square: Square) {
+pub proof fn same_edits_show_the_same(a: Grid, b: Grid, history: [Edit]) {
   require a.dimensions == b.dimensions, a.is_merge_of(history), b.is_merge_of(history)
-  require a.dimensions.has(square)
 
-  claim a.content(square) == b.content(square)
+  claim every square: Square { a.content(square) == b.content(square) }
 }
 
 // So a grid that's rebuilt from the same edits has forgotten nothing.
