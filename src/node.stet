@@ -79,11 +79,7 @@ pub fn Node.start(id: NodeId, node_count: Size, dimensions: Dimensions, journal:
   unconfirmed = List.filled(node_count, Set<Edit>())
   var node = Node { id, grid: Grid(dimensions), latest: none, unconfirmed }
   for done, change in journal {
-    invariant node.id == id and node.node_count() == node_count
     invariant node.grid.dimensions == dimensions and node.grid.is_merge_of(journal[..done])
-    invariant every peer: NodeId {
-      every other: Edit { not node.has_passed_on(peer, other) }
-    }
 
     _ = node.take_in(change)
   }

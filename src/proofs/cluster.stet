@@ -16,8 +16,9 @@ pub proof fn quiet_nodes_agree(cluster: Cluster, a: NodeId, b: NodeId, square: S
   claim cluster.machines[a].node.grid.content(square)
     == cluster.machines[b].node.grid.content(square)
 
+  // Both have merged the same edits.
   quiet_nodes_have_every_edit(cluster, a)
-  quiet_nodes_have_every_edit(cluster, b)
+  quiet_nodes_have_every_edit(cluster, b)  // The prover finds this half by itself.
   same_edits_show_the_same(
     cluster.machines[a].node.grid,
     cluster.machines[b].node.grid,
