@@ -59,3 +59,10 @@ test mistake_in {
   header + "wait -1s"         => "3: -1s is negative"
   header + "wait soon"        => "3: soon isn't a length of time, such as 250ms or 2h"
 }
+
+test "a command with the wrong number of words says what it expects" {
+  command = each("type", "erase", "crash", "clock", "seed", "loss", "wait", "heal", "show")
+  message = mistake_in("{header}{command} 1 2 3 4 5")
+  expect message.starts_with("3: expected") and message.contains("`{command}")
+  expect mistake_in("{header}split") == "3: expected `split NODE...`"
+}
