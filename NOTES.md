@@ -2,7 +2,7 @@
 
 ## Open questions about the spec
 - **Does a node's disk survive a crash?** The spec doesn't say. Here it does: a crash loses the node's memory, and nothing that it had saved. A node that loses its disk isn't simulated.
-- **Is "the same winner from the timestamps" meant to hold for a clock that's far ahead?** Here it is, and no timestamp is refused as too far in the future. So a fast clock wins against edits that were made without seeing its own, but never against one that was made after seeing it.
+- **Should an edit from a clock that's far ahead be refused?** Here it never is, since copies have to agree however much the clocks disagree. So a fast clock wins against edits that were made without seeing its own, but never against one that was made after seeing it.
 
 ## Rules that must always hold
 1. Every grid that I'm shown is symmetric: turn it halfway around, and blocks land on blocks.
@@ -12,3 +12,12 @@
 5. An edit that a node has shown is never lost, not to a crash and not to the network. Only a later edit replaces it.
 
 ## Other rules
+- If two stamps have the same time and counter, the node that's listed later wins.
+- A node that's up accepts any edit, even one that changes nothing that it shows. So typing on a block clears it and its opposite, and clearing a white square beats an earlier block that hasn't arrived yet.
+- Erasing never places or clears a block. On a block, it removes the covered letter.
+- A grid may be any rectangle, and starts empty. Lower-case letters are typed as capitals.
+- A node that's down shows no grid. It's a mistake in a script to edit on it, to crash it again, to restart a node that's up, or to `settle` while the loss is 100%. The run stops at that line. Other mistakes in how a line is written are reported before anything is played.
+- Messages are still lost, delayed and repeated during `settle`. So `random --loss 100` turns the loss off before it settles.
+- A message's fate is decided when it's due to arrive, and each copy of a repeated one has its own. A new `split` replaces the last one.
+- A node offers its unconfirmed edits again after twice the longest delay, plus 100 ms. That's also when it passes on other nodes' edits. A long `wait` while a node can't be reached simulates every one of those offers.
+- A run stops with exit code 1 if a clock would be more than about 18,000 years from the start. Only memory limits the size of the grid and the number of nodes.
