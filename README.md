@@ -51,6 +51,7 @@ repeated and reordered messages, crashes and restarts.
 - A grid depends only on which edits it has merged. A square is black exactly if a block on it or
   its opposite is later than every letter typed and block cleared on either. Any other square shows
   its latest letter, unless that was erased.
+- No two edits have the same stamp, so the stamps alone say which of two edits is later.
 - A new edit sorts after every edit that its node has merged, even before a restart, and shows on
   that node at once.
 - A node never forgets an edit, unless a later one replaces it, and a restart doesn't change its grid.
@@ -60,7 +61,6 @@ repeated and reordered messages, crashes and restarts.
 ## What's only tested
 - That the nodes do reach that quiet state once messages get through. Every `settle` also checks it
   at run time, and compares the copies.
-- That no two edits have the same stamp. The copies would agree even if they did.
 - The simulation's timing and faults, reading and making up scripts, and turning grids into text.
 
 The tests compare random runs with a plain model after every event. A run of 300,000 edits on five

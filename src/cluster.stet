@@ -60,6 +60,14 @@ pub type Cluster {
     change.stamp.author < @machines.size and @machines[change.stamp.author].node.grid.covers(change)
   }
 
+  // No two edits have the same stamp, and each node's stamps only go up, across restarts too.
+  claim every later in 0..@history.size {
+    every earlier in 0..later {
+      @history[earlier].stamp.author != @history[later].stamp.author
+        or @history[earlier].stamp < @history[later].stamp
+    }
+  }
+
   // A message is still true however late it comes, since its sender never forgets.
   claim every _, message in @wire.messages {
     message.from < @machines.size

@@ -12,6 +12,11 @@ pub data Stamp {
 
 Stamp is Ordered
 
+// Time comes first. Only a tie goes to the counter, and then to the node that's listed later.
+pub proof fn time_comes_first(a: Stamp, b: Stamp) {
+  claim (a > b) == ((a.time, a.counter, a.author) > (b.time, b.counter, b.author))
+}
+
 // Returns the stamp for a new edit. `latest` is the greatest stamp that the author has seen,
 // including its own, and `now` is what its clock says.
 pub fn next_stamp(latest: Stamp?, now: Moment, author: NodeId) -> Stamp {

@@ -1,4 +1,5 @@
-// Convergence. These hold of every Cluster, and so after any run of losses, repeats and crashes.
+// Convergence and order. These hold of every Cluster, and so after any run of losses, repeats and
+// crashes.
 part of cluster
 
 // Once no node has anything left to offer, each has merged every edit that was ever made.
@@ -24,4 +25,12 @@ pub proof fn quiet_nodes_agree(cluster: Cluster, a: NodeId, b: NodeId, square: S
     cluster.machines[b].node.grid,
     cluster.history,
   )
+}
+
+// Different edits have different stamps, so the tie-break in `Edit.is_after` never picks a winner.
+pub proof fn stamps_alone_decide(cluster: Cluster, a: Edit, b: Edit) {
+  require cluster.history.has(a), cluster.history.has(b)
+
+  claim (a.stamp == b.stamp) == (a == b)
+  claim a.is_after(b) == (a.stamp > b.stamp)
 }
