@@ -54,6 +54,8 @@ repeated and reordered messages, crashes and restarts.
 - No two edits have the same stamp, so the stamps alone say which of two edits is later.
 - A new edit sorts after every edit that its node has merged, even before a restart, and shows on
   that node at once.
+- A new edit's stamp has the time on its node's clock, or the latest time among the edits that the
+  node has merged, whichever is later. So a stamp's time is always one that some clock has shown.
 - A node never forgets an edit, unless a later one replaces it, and a restart doesn't change its grid.
 - Whenever all nodes are up and none has anything left to offer, each has merged every edit that was
   ever made and no others, so all copies are identical.

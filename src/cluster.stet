@@ -114,6 +114,12 @@ pub fn Cluster.make_edit(
     and @history == old @history + [made]
     and made.square == square
     and made.action == action
+    and (old self).machines[id].node.may_stamp(made.stamp, now)
+
+  // No stamp's time is made up, so stamps never run ahead of every clock.
+  claim @history.last() is some(made)
+    and (made.stamp.time == now
+      or any earlier in old @history { earlier.stamp.time == made.stamp.time })
 
   effects = @machines[id].node.make_edit(square, action, now)
   @machines[id].journal.extend(effects.save)

@@ -4,20 +4,26 @@ import ./script
 import ./simulation { Simulation }
 
 // Plays a generated script. After every event, the node that it happened to has to show what the
-// model makes of the edits that it has been given, and in the end that has to be all of them.
+// model makes of the edits that it has been given, and in the end that has to be all of them. Each
+// new edit has to have the model's stamp.
 fn check_run(settings: Settings) {
   parsed = script.parse(generate(settings))
   var simulation = Simulation(settings.nodes, parsed.dimensions)
   var seen = List.filled(settings.nodes, Set<Edit>()), made = List<Edit>()
+  var offsets = List.filled(settings.nodes, 0s)
   for (_, command) in parsed.commands {
     :step(step) = command else continue
+    if step is :set_clock(id, offset) { offsets[id] = offset }
     simulation.run(step, (state, event) => {
       id = match event {
         :edited(change) => {
-          expect seen[change.stamp.author].all(earlier => earlier.stamp < change.stamp)
-          seen[change.stamp.author].add(change)
+          (stamp, author) = (change.stamp, change.stamp.author)
+          expect seen[author].all(earlier => earlier.stamp < stamp)
+          expect (stamp.time, stamp.counter)
+            == model.expected_stamp(state.now + offsets[author], seen[author].keys())
+          seen[author].add(change)
           made.push(change)
-          change.stamp.author
+          author
         }
         :carried(message, fate) => {
           if fate is :delivered { seen[message.to].extend(message.edits) }

@@ -86,6 +86,12 @@ pub fn Grid.merge(edit self, change: Edit) -> Bool {
     if @holds(other) { (old self).holds(other) or (result and other == change) }
   }
 
+  // News is kept, and it only replaces earlier edits.
+  claim if result { @holds(change) }
+  claim every other: Edit {
+    if (old self).holds(other) { @holds(other) or (result and change.is_after(other)) }
+  }
+
   pair = @dimensions.pair(change.square)
   won_block = change.action.sets_block() and keep_later(edit @blocks, pair, change)
   won_letter =

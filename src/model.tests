@@ -27,6 +27,18 @@ pub fn expected_lines(rows: Int, columns: Int, history: [Edit]) -> List<Text> {
   symbols.map(line => line.join(" "))
 }
 
+// The time and the counter of a new edit, from its author's clock and all the edits that it has
+// seen.
+pub fn expected_stamp(clock: Moment, seen: [Edit]) -> (Moment, Int) {
+  var time = clock, counter = 0
+  for change in seen { time = max(time, change.stamp.time) }
+  for change in seen {
+    if change.stamp.time == time { counter = max(counter, change.stamp.counter + 1) }
+  }
+
+  (time, counter)
+}
+
 // Reading the lines backward is the same as turning the grid halfway around.
 pub fn is_symmetric(lines: [Text]) -> Bool {
   blocks = lines.join("\n").bytes.map(byte => byte == '#')

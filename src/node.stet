@@ -33,6 +33,10 @@ pub type Node {
     if @grid.holds(change) { @latest is some(stamp) and stamp >= change.stamp }
   }
 
+  claim if @latest is some(stamp) {
+    any change: Edit { @grid.holds(change) and change.stamp == stamp }
+  }
+
 pub spec fn Node.node_count(self) -> Int { @unconfirmed.size }
 
 // Whether the node will keep offering this edit to the peer.
@@ -66,6 +70,22 @@ pub spec fn Node.may_send(self, message: Message) -> Bool {
     and every change in message.edits { @grid.covers(change) }
 }
 
+// Whether this is the stamp for the node's next edit, when its clock says `now`.
+pub spec fn Node.may_stamp(self, stamp: Stamp, now: Moment) -> Bool {
+  // It sorts after all that the node has seen, whatever its clock says.
+  stamp.author == @id
+    and (every seen: Edit {
+      if @grid.covers(seen) { stamp > seen.stamp }
+    })
+    // It's never behind the clock, and it's only ahead to get just past an edit that the node has.
+    and stamp.time >= now
+    and ((stamp.time == now and stamp.counter == 0) or any seen: Edit {
+      @grid.holds(seen)
+        and stamp.time == seen.stamp.time
+        and stamp.counter == seen.stamp.counter + 1
+    })
+}
+
 // Starts a node for the first time, or again after a crash. Only the journal survives a crash, so
 // the node can't know what its peers have, and offers them its whole grid.
 pub fn Node.start(id: NodeId, node_count: Size, dimensions: Dimensions, journal: [Edit]) -> Node {
@@ -93,14 +113,9 @@ pub fn Node.make_edit(edit self, square: Square, action: Action, now: Moment) ->
   claim result.save is [made]
     and made.square == square
     and made.action == action
-    and made.stamp.author == @id
+    and (old self).may_stamp(made.stamp, now)
 
-  // The edit sorts after all that the node has seen, whatever its clock says.
-  claim every seen: Edit {
-    if (old self).grid.covers(seen) { result.save[0].stamp > seen.stamp }
-  }
-
-  // So its author sees it take effect.
+  // Its author sees it take effect.
   claim match action {
     :write(letter) => @grid.content(square) == :letter(letter)
     :erase => @grid.content(square) is not :letter(_)

@@ -93,6 +93,11 @@ fn Simulation.make_edit<E>(
   action: Action,
   watch: fn(Simulation, Event) fails E,
 ) {
+  // The node is told the time by its own clock.
+  claim before Cluster.make_edit(_, author, _, _, reading) {
+    author == id and reading.micros() == (old @now).micros() + (old @clock_offsets)[id].micros()
+  }
+
   if not @is_up(id) { fail Refusal.node_is_down }
   @send(id, @cluster.make_edit(id, square, action, @time_in(@clock_offsets[id])))
   watch(self, :edited(@cluster.history[@cluster.history.size - 1]))

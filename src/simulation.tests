@@ -65,6 +65,12 @@ test "a fast clock beats an edit that didn't see it, but not one that did" {
     == ". . A | . . A | . . A"
 }
 
+test "with true clocks, the later edit wins unseen, however many came before it" {
+  many = List.filled(20, letter_by_1)
+  expect after([Step.split([0])] + many + [:wait(1ms), block_by_0, :settle]).rows()
+    == "# . # | # . # | # . #"
+}
+
 test "steps that can't be taken are refused" {
   expect after([:crash(0), block_by_0]) fails :node_is_down
   expect after([:crash(0), :crash(0)]) fails :node_is_down

@@ -25,6 +25,8 @@ pub fn next_stamp(latest: Stamp?, now: Moment, author: NodeId) -> Stamp {
 
   // A stamp runs ahead of the clock only as far as one that was already seen.
   claim result.time == if latest is some(seen) { max(seen.time, now) } else { now }
+  claim result.counter
+    == if latest is some(seen) and seen.time >= now { seen.counter + 1 } else { 0 }
 
   if latest is some(seen) and seen.time >= now {
     return Stamp { time: seen.time, counter: seen.counter + 1, author }
