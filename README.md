@@ -57,6 +57,11 @@ repeated and reordered messages, crashes and restarts.
 - A new edit's stamp has the time on its node's clock, or the latest time among the edits that the
   node has merged, whichever is later. So a stamp's time is always one that some clock has shown.
 - A node never forgets an edit, unless a later one replaces it, and a restart doesn't change its grid.
+- One offer that arrives, however late and whatever happens meanwhile, gives the peer every edit
+  that the sender had when it sent it. If a node's timer fires and it sends a peer no offer, the peer
+  has them all already.
+- So from any state with all nodes up, once the edits stop and each node gets one new offer through to
+  each peer, all copies are identical.
 - Whenever all nodes are up and none has anything left to offer, each has merged every edit that was
   ever made and no others, so all copies are identical.
 

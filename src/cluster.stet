@@ -4,10 +4,12 @@
 //
 // A step saves first, and then sends. So a crash partway through one is the same as a crash before
 // it, or else a crash after it that also loses its messages.
-part proofs/cluster
+part proofs/cluster, proofs/catching_up
 
 import ./edits { Action, Edit, Square }
-import ./grid { Dimensions, same_edits_cover_the_same, same_edits_show_the_same }
+import ./grid {
+  Dimensions, same_edits_cover_the_same, same_edits_show_the_same, winners_are_enough,
+}
 import ./node { Message, Node }
 import ./stamps { NodeId }
 
@@ -20,14 +22,29 @@ pub type Machine {
 }
 
 type Wire { messages: Map<MessageId, Message> = Map(), next_id: MessageId = 0 }
+  claim every id, _ in @messages { id < @next_id }
+
+// Whether each message that's left from `before` is unchanged, and no id has been used again.
+spec fn Wire.extends(self, before: Wire) -> Bool {
+  @next_id >= before.next_id and every id, message in @messages {
+    id >= before.next_id or before.messages.get(id) == message
+  }
+}
 
 fn Wire.send(edit self, messages: [Message]) -> List<MessageId> {
   claim every id, message in @messages {
     (old @messages).get(id) == message or messages.has(message)
   }
 
+  claim @extends(old self)
+  claim result.size == messages.size
+    and every at, id in result { @messages.get(id) == messages[at] }
+
   var ids = List<MessageId>()
-  for message in messages {
+  for done, message in messages {
+    invariant @extends(old self)
+    invariant ids.size == done and every at, id in ids { @messages.get(id) == messages[at] }
+
     @messages[@next_id] = message
     ids.push(@next_id)
     @next_id += 1
@@ -85,15 +102,33 @@ pub type Cluster {
   }
 
   // Nothing makes a node forget an edit that it has seen, or takes one out of the history.
-  claim every method {
-    @machines.size == old @machines.size
-      and (old @history).is_prefix_of(@history)
-      and every id, before in old @machines {
-        every change: Edit {
-          if before.node.grid.covers(change) { @machines[id].node.grid.covers(change) }
-        }
+  claim every method { @extends(old self) }
+
+spec fn Cluster.extends(self, before: Cluster) -> Bool {
+  @machines.size == before.machines.size
+    and @dimensions == before.dimensions
+    and before.history.is_prefix_of(@history)
+    and @wire.extends(before.wire)
+    and every id, machine in before.machines {
+      every change: Edit {
+        if machine.node.grid.covers(change) { @machines[id].node.grid.covers(change) }
       }
+    }
+}
+
+// Whether no edit has been made since `before`, and the same nodes are up.
+spec fn Cluster.has_only_talked(self, before: Cluster) -> Bool {
+  @history == before.history
+    and @machines.size == before.machines.size
+    and every id, machine in @machines { machine.is_up == before.machines[id].is_up }
+}
+
+// Whether every node has merged every edit that was ever made.
+spec fn Cluster.is_caught_up(self) -> Bool {
+  every machine in @machines {
+    every change in @history { machine.node.grid.covers(change) }
   }
+}
 
 pub fn Cluster.new(node_count: Size, dimensions: Dimensions) -> Cluster {
   machines =
@@ -129,6 +164,21 @@ pub fn Cluster.make_edit(
 
 pub fn Cluster.offer_again(edit self, id: NodeId) -> List<MessageId> {
   require id < @machines.size and @machines[id].is_up
+  claim @has_only_talked(old self)
+    and identical(@machines[id].node.grid, (old self).machines[id].node.grid)
+
+  // Each peer that the node still owes anything is sent all of it, in one offer.
+  claim every peer: NodeId {
+    every change: Edit {
+      if @machines[id].node.owes(peer, change) {
+        any sent in result { @wire.messages.get(sent) is some(offer) and offer.to == peer }
+      }
+    }
+  }
+
+  claim every sent in result {
+    @wire.messages.get(sent) is some(offer) and @machines[id].node.is_full_offer(offer)
+  }
 
   @wire.send(@machines[id].node.offer_again())
 }
@@ -140,6 +190,10 @@ pub fn Cluster.message(self, id: MessageId) -> read Message {
 // The message stays on the wire until it's discarded, so it can be delivered again.
 pub fn Cluster.deliver(edit self, id: MessageId) -> List<MessageId> {
   require @machines[@message(id).to].is_up
+  claim @has_only_talked(old self)
+  claim if (old @wire.messages).get(id) is some(arrived) and arrived.kind is :offer {
+    every change in arrived.edits { @machines[arrived.to].node.grid.covers(change) }
+  }
 
   message = copy @message(id)
   effects = @machines[message.to].node.receive(message)

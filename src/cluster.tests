@@ -109,3 +109,32 @@ test "whatever happens, grids stay symmetric, and one good round makes them agre
   expect cluster.is_quiet()
   for id in 0..3 { expect cluster.lines(id) == expected }
 }
+
+// Proofs only cover calls that return, so these show that the calls in proofs/catching_up do.
+test "from any state, an exchange on each link gives every node the model's grid" (
+  events: List<Event>,
+) {
+  var cluster = Cluster(3, Dimensions { rows: 3, columns: 3 })
+  for event in events { cluster.suffer(event) }
+  for id in 0..3 {
+    if not cluster.machines[id].is_up { cluster.restart(id) }
+  }
+
+  exchange_all(edit cluster)
+  for id in 0..3 {
+    expect cluster.lines(id) == model.expected_lines(3, 3, cluster.history)
+  }
+}
+
+test "a late offer still counts after both nodes have crashed, but a lost one doesn't" {
+  var cluster = Cluster(2, Dimensions { rows: 1, columns: 3 })
+  _ = cluster.make_edit(0, Square { row: 0, column: 0 }, :block, Moment.epoch())
+  expect exchange(edit cluster, 0, 1, [:discard(cluster.wire.next_id)]) == :offer_lost
+  expect exchange(edit cluster, 0, 1, [:crash(1)]) == :offer_lost
+  cluster.restart(1)
+  expect cluster.lines(1) == [". . ."]
+
+  letter: Incident = :make_edit(1, Square { row: 0, column: 1 }, :write('A'), Moment.epoch())
+  expect exchange(edit cluster, 0, 1, [:crash(0), letter, :crash(1), :restart(1)]) == :complete
+  expect cluster.lines(1) == ["# A #"]
+}

@@ -70,6 +70,13 @@ pub spec fn Node.may_send(self, message: Message) -> Bool {
     and every change in message.edits { @grid.covers(change) }
 }
 
+// Whether the message offers its receiver just what this node owes it.
+pub spec fn Node.is_full_offer(self, message: Message) -> Bool {
+  message.kind is :offer
+    and message.from == @id
+    and every change: Edit { message.edits.has(change) == @owes(message.to, change) }
+}
+
 // Whether this is the stamp for the node's next edit, when its clock says `now`.
 pub spec fn Node.may_stamp(self, stamp: Stamp, now: Moment) -> Bool {
   // It sorts after all that the node has seen, whatever its clock says.
@@ -196,7 +203,7 @@ pub fn Node.offer_again(edit self) -> List<Message> {
   claim @id == old @id and @node_count() == (old self).node_count() and identical(@grid, old @grid)
   claim every offer in result {
     @may_send(offer)
-      and offer.kind is :offer
+      and @is_full_offer(offer)
       and every change in offer.edits { @grid.holds(change) }
   }
 
@@ -226,6 +233,8 @@ pub fn Node.offer_again(edit self) -> List<Message> {
         if @owes(other, change) { offers.any(offer => offer.carries(other, change)) }
       }
     }
+
+    invariant every offer in offers { offer.to < peer and @is_full_offer(offer) }
 
     changes = @unconfirmed[peer].keys().filter(change => @grid.holds(change))
     @unconfirmed[peer] = Set.of(changes)

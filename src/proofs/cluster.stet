@@ -9,7 +9,23 @@ pub proof fn quiet_nodes_have_every_edit(cluster: Cluster, id: NodeId) {
   claim cluster.machines[id].node.grid.is_merge_of(cluster.history)
 }
 
-// So they all show the same grid.
+// Nodes that have every edit show the same grid, even while they're still making offers.
+pub proof fn caught_up_nodes_agree(cluster: Cluster, a: NodeId, b: NodeId, square: Square) {
+  require cluster.is_caught_up(), a < cluster.machines.size, b < cluster.machines.size
+  require cluster.dimensions.has(square)
+
+  claim cluster.machines[a].node.grid.is_merge_of(cluster.history)
+  claim cluster.machines[a].node.grid.content(square)
+    == cluster.machines[b].node.grid.content(square)
+
+  same_edits_show_the_same(
+    cluster.machines[a].node.grid,
+    cluster.machines[b].node.grid,
+    cluster.history,
+  )
+}
+
+// So do quiet nodes.
 pub proof fn quiet_nodes_agree(cluster: Cluster, a: NodeId, b: NodeId, square: Square) {
   require cluster.is_quiet(), a < cluster.machines.size, b < cluster.machines.size
   require cluster.dimensions.has(square)

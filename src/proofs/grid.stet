@@ -17,6 +17,22 @@ pub proof fn same_edits_cover_the_same(a: Grid, b: Grid, history: [Edit]) {
   }
 }
 
+// A node only has to pass on the edits that it holds, since they beat all the others that it has
+// seen.
+pub proof fn winners_are_enough(a: Grid, b: Grid) {
+  require a.dimensions == b.dimensions
+  require every change: Edit {
+    if a.holds(change) { b.covers(change) }
+  }
+
+  claim every change: Edit {
+    if a.covers(change) { b.covers(change) }
+  }
+
+  prove every _, winner in a.blocks { a.holds(winner) and b.covers(winner) }
+  prove every _, winner in a.letters { a.holds(winner) and b.covers(winner) }
+}
+
 // Whether the edit was made on this square or on the one across from it.
 spec fn is_on_pair(dimensions: Dimensions, change: Edit, square: Square) -> Bool {
   change.square == square
