@@ -60,14 +60,15 @@ repeated and reordered messages, crashes and restarts.
 - One offer that arrives, however late and whatever happens meanwhile, gives the peer every edit
   that the sender had when it sent it. If a node's timer fires and it sends a peer no offer, the peer
   has them all already.
-- So from any state with all nodes up, once the edits stop and each node gets one new offer through to
-  each peer, all copies are identical.
+- Once every node has every edit, one offer and its receipt end a node's offers to that peer. Only a
+  new edit or a restart can start them again.
+- So from any state with all nodes up, once the edits stop, a round in which each node gets an offer
+  through to each peer makes all copies identical. A second, with its receipts, makes the nodes quiet.
 - Whenever all nodes are up and none has anything left to offer, each has merged every edit that was
   ever made and no others, so all copies are identical.
 
 ## What's only tested
-- That the nodes do reach that quiet state once messages get through. Every `settle` also checks it
-  at run time, and compares the copies.
+- That the simulation keeps firing timers and carrying messages until the nodes are quiet.
 - The simulation's timing and faults, reading and making up scripts, and turning grids into text.
 
 The tests compare random runs with a plain model after every event. A run of 300,000 edits on five

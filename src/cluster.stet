@@ -104,6 +104,9 @@ pub type Cluster {
   // Nothing makes a node forget an edit that it has seen, or takes one out of the history.
   claim every method { @extends(old self) }
 
+  // Once every node has every edit, only a new edit or a restart gives one more to offer.
+  claim every method except [make_edit, restart] { @winds_down_from(old self) }
+
 spec fn Cluster.extends(self, before: Cluster) -> Bool {
   @machines.size == before.machines.size
     and @dimensions == before.dimensions
@@ -114,6 +117,15 @@ spec fn Cluster.extends(self, before: Cluster) -> Bool {
         if machine.node.grid.covers(change) { @machines[id].node.grid.covers(change) }
       }
     }
+}
+
+spec fn Cluster.winds_down_from(self, before: Cluster) -> Bool {
+  @history == before.history
+    and @machines.size == before.machines.size
+    and (not before.is_caught_up()
+      or (@is_caught_up() and every id, machine in @machines {
+        machine.node.owes_no_more_than(before.machines[id].node)
+      }))
 }
 
 // Whether no edit has been made since `before`, and the same nodes are up.
@@ -187,13 +199,23 @@ pub fn Cluster.message(self, id: MessageId) -> read Message {
   @wire.messages.get(id) else panic("message {id} has been discarded")
 }
 
+// An offer is merged and answered. A receipt isn't answered, and ends the offers of its edits.
+spec fn Cluster.has_handled(self, message: Message, replies: [MessageId]) -> Bool {
+  @machines.get(message.to) is some(machine) and match message.kind {
+    :offer => (every change in message.edits { machine.node.grid.covers(change) })
+      and replies is [id]
+      and @wire.messages.get(id)
+        == Message { from: message.to, to: message.from, kind: :receipt, edits: message.edits }
+    :receipt => replies.is_empty()
+      and every change in message.edits { not machine.node.owes(message.from, change) }
+  }
+}
+
 // The message stays on the wire until it's discarded, so it can be delivered again.
 pub fn Cluster.deliver(edit self, id: MessageId) -> List<MessageId> {
   require @machines[@message(id).to].is_up
   claim @has_only_talked(old self)
-  claim if (old @wire.messages).get(id) is some(arrived) and arrived.kind is :offer {
-    every change in arrived.edits { @machines[arrived.to].node.grid.covers(change) }
-  }
+  claim (old @wire.messages).get(id) is some(message) and @has_handled(message, result)
 
   message = copy @message(id)
   effects = @machines[message.to].node.receive(message)

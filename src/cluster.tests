@@ -111,7 +111,7 @@ test "whatever happens, grids stay symmetric, and one good round makes them agre
 }
 
 // Proofs only cover calls that return, so these show that the calls in proofs/catching_up do.
-test "from any state, an exchange on each link gives every node the model's grid" (
+test "from any state, one round of exchanges gives the model's grid, and two bring quiet" (
   events: List<Event>,
 ) {
   var cluster = Cluster(3, Dimensions { rows: 3, columns: 3 })
@@ -124,6 +124,9 @@ test "from any state, an exchange on each link gives every node the model's grid
   for id in 0..3 {
     expect cluster.lines(id) == model.expected_lines(3, 3, cluster.history)
   }
+
+  exchange_all(edit cluster)
+  expect cluster.is_quiet()
 }
 
 test "a late offer still counts after both nodes have crashed, but a lost one doesn't" {
@@ -135,6 +138,16 @@ test "a late offer still counts after both nodes have crashed, but a lost one do
   expect cluster.lines(1) == [". . ."]
 
   letter: Incident = :make_edit(1, Square { row: 0, column: 1 }, :write('A'), Moment.epoch())
-  expect exchange(edit cluster, 0, 1, [:crash(0), letter, :crash(1), :restart(1)]) == :complete
+  expect exchange(edit cluster, 0, 1, [:crash(0), letter, :crash(1), :restart(1)]) == :receipt_lost
   expect cluster.lines(1) == ["# A #"]
+}
+
+test "a node stays waiting until a receipt gets through, even if the same offer arrives again" {
+  var cluster = Cluster(2, Dimensions { rows: 1, columns: 3 })
+  first = cluster.make_edit(0, Square { row: 0, column: 0 }, :block, Moment.epoch())[0]
+  expect exchange(edit cluster, 0, 1, [], [:discard(cluster.wire.next_id + 1)]) == :receipt_lost
+  expect cluster.lines(1) == ["# . #"] and not cluster.is_quiet()
+
+  expect exchange(edit cluster, 0, 1, [:deliver(first)], [:deliver(first)]) == :complete
+  expect cluster.is_quiet()
 }

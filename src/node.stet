@@ -44,6 +44,14 @@ pub spec fn Node.owes(self, peer: Int, change: Edit) -> Bool {
   0 <= peer < @unconfirmed.size and @unconfirmed[peer].has(change)
 }
 
+pub spec fn Node.owes_no_more_than(self, before: Node) -> Bool {
+  every peer: NodeId {
+    every change: Edit {
+      if @owes(peer, change) { before.owes(peer, change) }
+    }
+  }
+}
+
 // Whether this is the same node as `before`, with nothing forgotten, and nothing new but `news`.
 pub spec fn Node.extends(self, before: Node, news: [Edit]) -> Bool {
   @id == before.id
@@ -173,6 +181,10 @@ pub fn Node.receive(edit self, message: Message) -> Effects {
     }
   }
 
+  // Old news is never passed on again, or it could go around forever.
+  spec is_old_news = every change in message.edits { (old self).grid.covers(change) }
+  claim if is_old_news { @owes_no_more_than(old self) }
+
   var effects = Effects { save: [], send: [] }
   if message.kind is :offer {
     for change in message.edits {
@@ -189,10 +201,8 @@ pub fn Node.receive(edit self, message: Message) -> Effects {
 
 // Whether the host needs to keep calling `offer_again`.
 pub fn Node.is_waiting(self) -> Bool {
-  claim every peer: NodeId {
-    every change: Edit {
-      if @owes(peer, change) { result }
-    }
+  claim result == any peer: NodeId {
+    any change: Edit { @owes(peer, change) }
   }
 
   @unconfirmed.any(changes => not changes.is_empty())
@@ -204,6 +214,7 @@ pub fn Node.offer_again(edit self) -> List<Message> {
   claim every offer in result {
     @may_send(offer)
       and @is_full_offer(offer)
+      and not offer.edits.is_empty()
       and every change in offer.edits { @grid.holds(change) }
   }
 
@@ -249,6 +260,7 @@ pub fn Node.offer_again(edit self) -> List<Message> {
 // Merges an edit, and returns whether it was news.
 fn Node.take_in(edit self, change: Edit) -> Bool {
   claim @grid.covers(change)
+  claim if (old self).grid.covers(change) { identical(@unconfirmed, old @unconfirmed) }
   claim if result { @extends(old self, [change]) } else { @extends(old self, []) }
   claim every peer: NodeId {
     every other: Edit {

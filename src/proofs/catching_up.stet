@@ -1,4 +1,5 @@
-// Getting messages through makes the copies agree. A claim can't take a step, so these functions
+// Getting messages through makes the copies agree, and then makes the nodes quiet.
+// A claim can't take a step, so these functions
 // take the steps, from any state that a Cluster can be in, and claim how they end. Only tests call
 // them.
 part of cluster
@@ -12,6 +13,10 @@ type Incident =
   | crash(NodeId)
   | restart(NodeId)
 
+spec fn are_calm(incidents: [Incident]) -> Bool {
+  every incident in incidents { incident is not :make_edit(_, _, _, _) | :restart(_) }
+}
+
 fn is_running(cluster: Cluster, id: NodeId) -> Bool {
   id < cluster.machines.size and cluster.machines[id].is_up
 }
@@ -23,10 +28,12 @@ fn can_deliver(cluster: Cluster, id: MessageId) -> Bool {
 // Skips the incidents that can't happen.
 fn undergo(edit cluster: Cluster, incidents: [Incident]) {
   claim cluster.extends(old cluster)
+  claim if are_calm(incidents) { cluster.winds_down_from(old cluster) }
   claim if incidents.is_empty() { identical(cluster, old cluster) }
 
   for done, incident in incidents {
     invariant cluster.extends(old cluster)
+    invariant if are_calm(incidents) { cluster.winds_down_from(old cluster) }
     invariant done > 0 or identical(cluster, old cluster)
 
     match incident {
@@ -43,11 +50,18 @@ fn undergo(edit cluster: Cluster, incidents: [Incident]) {
   }
 }
 
-type Outcome = offer_lost | complete
+type Outcome = offer_lost | receipt_lost | complete
 
-// A node's timer fires, and its offer to one peer, if it makes one, arrives after any incidents at
-// all. Those include other nodes' exchanges, so exchanges may overlap.
-fn exchange(edit cluster: Cluster, from: NodeId, to: NodeId, before_offer: [Incident]) -> Outcome {
+// A node's timer fires. If it makes this peer an offer, that arrives after any incidents at all,
+// and its receipt after any others. Those may be steps of other exchanges, so exchanges can
+// overlap.
+fn exchange(
+  edit cluster: Cluster,
+  from: NodeId,
+  to: NodeId,
+  before_offer: [Incident] = [],
+  before_receipt: [Incident] = [],
+) -> Outcome {
   require is_running(cluster, from), is_running(cluster, to)
 
   // One offer that arrives, however late, gives the peer all that the node had when it sent it.
@@ -59,8 +73,17 @@ fn exchange(edit cluster: Cluster, from: NodeId, to: NodeId, before_offer: [Inci
     }
   }
 
+  // Once every node has every edit, one receipt that arrives ends the offers to that peer.
+  spec is_calm = are_calm(before_offer) and are_calm(before_receipt)
+  claim if result is :complete and is_calm and (old cluster).is_caught_up() {
+    every change: Edit { not cluster.machines[from].node.owes(to, change) }
+  }
+
   claim cluster.extends(old cluster)
-  claim if before_offer.is_empty() { result is :complete and cluster.has_only_talked(old cluster) }
+  claim if is_calm { cluster.winds_down_from(old cluster) }
+  claim if before_offer.is_empty() and before_receipt.is_empty() {
+    result is :complete and cluster.has_only_talked(old cluster)
+  }
 
   offers = cluster.offer_again(from)
   offer = offers.first_where(id => cluster.message(id).to == to) else {
@@ -71,23 +94,49 @@ fn exchange(edit cluster: Cluster, from: NodeId, to: NodeId, before_offer: [Inci
 
   spec offered = cluster
   spec sent = cluster.message(offer)
-  undergo(edit cluster, before_offer)
-  proof extends_again(old cluster, offered, cluster)
-  if not can_deliver(cluster, offer) { return :offer_lost }
+  replies = deliver_after(edit cluster, before_offer, offer) else {
+    proof steps_add_up(old cluster, offered, cluster)
+    return :offer_lost
+  }
 
-  spec waited = cluster
-  prove cluster.message(offer) == sent
-  _ = cluster.deliver(offer)
-  proof extends_again(offered, waited, cluster)
-  proof extends_again(old cluster, offered, cluster)
+  proof steps_add_up(old cluster, offered, cluster)
   proof offer_is_enough(offered, from, to, sent.edits, cluster)
-  :complete
+
+  spec answered = cluster
+  has_arrived = deliver_after(edit cluster, before_receipt, replies[0]) is not none
+  proof steps_add_up(old cluster, answered, cluster)
+  proof steps_add_up(offered, answered, cluster)
+  if has_arrived { :complete } else { :receipt_lost }
 }
 
-proof fn extends_again(first: Cluster, second: Cluster, third: Cluster) {
+// Returns the replies, or none if the message has been lost or its receiver is down by then.
+fn deliver_after(edit cluster: Cluster, incidents: [Incident], id: MessageId) -> List<MessageId>? {
+  require cluster.wire.messages.has(id)
+  claim (old cluster).wire.messages.get(id) is some(message)
+    and (result is not some(replies) or cluster.has_handled(message, replies))
+    and (not incidents.is_empty() or (result is not none) == is_running(old cluster, message.to))
+
+  claim cluster.extends(old cluster)
+  claim if are_calm(incidents) { cluster.winds_down_from(old cluster) }
+  claim if incidents.is_empty() { cluster.has_only_talked(old cluster) }
+
+  undergo(edit cluster, incidents)
+  if not can_deliver(cluster, id) { return none }
+
+  spec waited = cluster
+  prove cluster.message(id) == (old cluster).message(id)
+  replies = cluster.deliver(id)
+  proof steps_add_up(old cluster, waited, cluster)
+  replies
+}
+
+proof fn steps_add_up(first: Cluster, second: Cluster, third: Cluster) {
   require second.extends(first), third.extends(second)
 
   claim third.extends(first)
+  claim if second.winds_down_from(first) and third.winds_down_from(second) {
+    third.winds_down_from(first)
+  }
 }
 
 // Whatever a node holds and doesn't owe a peer, the peer has already.
@@ -126,11 +175,18 @@ fn exchange_all(edit cluster: Cluster) {
 
   // One round gives every node every edit, and so the same grid (`caught_up_nodes_agree`).
   claim cluster.is_caught_up()
+
+  // So the next one leaves no node with anything to offer.
+  claim if (old cluster).is_caught_up() { cluster.is_quiet() }
   claim cluster.has_only_talked(old cluster)
   claim terminates
 
   for from in 0..cluster.machines.size {
     invariant cluster.has_only_talked(old cluster)
+    invariant if (old cluster).is_caught_up() {
+      cluster.is_caught_up() and is_quiet_before(cluster, from, 0)
+    }
+
     invariant every change in cluster.history {
       every machine in cluster.machines {
         if change.stamp.author < from { machine.node.grid.covers(change) }
@@ -139,6 +195,10 @@ fn exchange_all(edit cluster: Cluster) {
 
     for to in 0..cluster.machines.size {
       invariant cluster.has_only_talked(old cluster)
+      invariant if (old cluster).is_caught_up() {
+        cluster.is_caught_up() and is_quiet_before(cluster, from, to)
+      }
+
       invariant every change in cluster.history {
         every id, machine in cluster.machines {
           if change.stamp.author < from or (change.stamp.author == from and id < to) {
@@ -147,7 +207,18 @@ fn exchange_all(edit cluster: Cluster) {
         }
       }
 
-      _ = exchange(edit cluster, from, to, [])
+      _ = exchange(edit cluster, from, to)
+    }
+  }
+}
+
+// Whether nothing is owed on the links that a round visits before this one.
+spec fn is_quiet_before(cluster: Cluster, from: Int, to: Int) -> Bool {
+  every id, machine in cluster.machines {
+    every peer: NodeId {
+      every change: Edit {
+        not machine.node.owes(peer, change) or (id, peer) >= (from, to)
+      }
     }
   }
 }
