@@ -68,7 +68,8 @@ repeated and reordered messages, crashes and restarts.
   ever made and no others, so all copies are identical.
 
 ## What's only tested
-- That the simulation keeps firing timers and carrying messages until the nodes are quiet.
+- That the simulation keeps firing timers and carrying messages until the nodes are quiet. A
+  `settle` panics if that takes 100 times as long as it should, or if the copies then differ.
 - The simulation's timing and faults, reading and making up scripts, and turning grids into text.
 
 The tests compare random runs with a plain model after every event. A run of 300,000 edits on five

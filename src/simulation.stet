@@ -118,7 +118,10 @@ fn Simulation.restart<E>(edit self, id: NodeId, watch: fn(Simulation, Event) fai
 }
 
 fn Simulation.wait<E>(edit self, span: Span, watch: fn(Simulation, Event) fails E) {
-  end = @time_in(span)
+  @run_until(@time_in(span), watch)
+}
+
+fn Simulation.run_until<E>(edit self, end: Moment, watch: fn(Simulation, Event) fails E) {
   while @agenda.peek() is some(next) and next.due <= end { @run_next(watch) }
   @now = end
 }
@@ -131,7 +134,32 @@ fn Simulation.settle<E>(edit self, watch: fn(Simulation, Event) fails E) {
     if not @is_up(id) { @restart(id, watch) }
   }
 
-  while not @agenda.is_empty() { @run_next(watch) }
+  if not @run_until_idle(settling_rounds(@loss), watch) { panic("the nodes never went quiet") }
+}
+
+// How long to wait before blaming the program and not bad luck. Each link needs two exchanges to
+// get through (proofs/catching_up.stet), and gets a try in every round. This is 100 times as many
+// rounds as that takes on average, so the chance that a link needs more is below 1 in 10^40.
+fn settling_rounds(loss: Percent) -> Int {
+  require loss < 100
+
+  tries_per_exchange = (100 * 100).ceil_div((100 - loss) * (100 - loss))
+  100 * 2 * tries_per_exchange
+}
+
+// Returns whether the agenda ran out in time. A round lasts until all that was on the agenda at its
+// start has happened, so every timer fires in it, whatever the delay was when that timer was set.
+fn Simulation.run_until_idle<E>(
+  edit self,
+  rounds: Int,
+  watch: fn(Simulation, Event) fails E,
+) -> Bool {
+  for _ in 0..rounds {
+    end = @agenda.unordered().map(pending => pending.due).max() else break
+    @run_until(end, watch)
+  }
+
+  @agenda.is_empty()
 }
 
 fn Simulation.run_next<E>(edit self, watch: fn(Simulation, Event) fails E) {

@@ -2,12 +2,19 @@ import ./model
 
 fn Simulation.lines(self, id: NodeId) -> List<Text> { @cluster.machines[id].node.grid.lines() }
 
-// Takes the steps, and checks every node's grid after every event.
+fn Simulation.will_offer_again(self, id: NodeId) -> Bool {
+  @agenda.unordered().any(pending => pending.task == :offer_again(id))
+}
+
+// Takes the steps, and checks every node's grid and timer after every event.
 fn Simulation.play(edit self, steps: [Step]) {
   for step in steps {
     @run(step, (simulation, _) => {
       for id in 0..simulation.cluster.machines.size {
         expect model.is_symmetric(simulation.lines(id))
+        expect simulation.will_offer_again(id)
+          or not simulation.is_up(id)
+          or not simulation.cluster.machines[id].node.is_waiting()
       }
     })
   }
@@ -55,6 +62,77 @@ test "nodes that agree send nothing" {
   sent = simulation.counts.sent
   simulation.play([:wait(1000h)])
   expect simulation.counts.sent == sent
+}
+
+test "settling gives up on nodes that can't go quiet" {
+  (fault, repair) =
+    each((Step.set_loss(100), Step.set_loss(0)), (:split([1]), :heal), (:crash(2), :restart(2)))
+  var simulation = after([fault, block_by_0])
+  expect not simulation.run_until_idle(settling_rounds(0), (_, _) => {})
+
+  simulation.play([repair])
+  expect simulation.run_until_idle(settling_rounds(0), (_, _) => {})
+    and simulation.cluster.is_quiet()
+}
+
+test settling_rounds {
+  0  => 200
+  50 => 800
+  99 => 2_000_000
+}
+
+test "settling outlasts timers and messages that were set off with another delay" {
+  (before, then) = each((1000h, 0s), (0s, 1000h), (0s, 0s))
+  var simulation = after([:set_repeat(100), :set_delay(before), :split([0]), block_by_0, :heal])
+  simulation.play([:set_delay(then), :set_loss(each(0, 90)), letter_by_1, :settle])
+  expect simulation.cluster.is_quiet() and simulation.rows() == ". . A | . . A | . . A"
+}
+
+type Below3 = Size where it < 3
+
+// Unlike a made-up script, these change the network partway, and settle more than once.
+type Move =
+  | make_edit(id: Below3, column: Below3, action: Action)
+  | crash_or_restart(Below3)
+  | split(Below3)
+  | set_network(loss: Percent, repeat: Percent, delay_ms: u16)
+  | wait(ms: u8)
+  | settle
+
+fn Simulation.steps_for(self, move: Move) -> List<Step> {
+  match move {
+    :make_edit(id, column, action) => if @is_up(id) {
+      [:make_edit(id, Square { row: 0, column }, action)]
+    } else {
+      []
+    }
+    :crash_or_restart(id) => if @is_up(id) { [:crash(id)] } else { [:restart(id)] }
+    :split(id) => [:split([id])]
+    :set_network(loss, repeat, delay_ms) => [
+      :set_loss(loss),
+      :set_repeat(repeat),
+      :set_delay(Duration.from_ms(delay_ms)),
+    ]
+    :wait(ms) => [:wait(Duration.from_ms(ms))]
+
+    // At a loss of 99%, one settle is tens of thousands of events, so test/large.sh tries that.
+    :settle => [:set_loss(min(@loss, 75)), :settle]
+  }
+}
+
+test "every settle ends with quiet nodes that show the model's grid" (
+  seed: u64,
+  moves: List<Move>,
+) {
+  var simulation = after([:set_seed(seed)])
+  for move in moves + [:settle] {
+    simulation.play(simulation.steps_for(move))
+    if move is :settle {
+      expect simulation.cluster.is_quiet() and simulation.agenda.is_empty()
+      expected = model.expected_lines(1, 3, simulation.cluster.history)
+      for id in 0..3 { expect simulation.lines(id) == expected }
+    }
+  }
 }
 
 test "a fast clock beats an edit that didn't see it, but not one that did" {
