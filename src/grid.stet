@@ -150,15 +150,60 @@ pub fn Grid.picture(self) -> List<List<Content>> {
   })
 }
 
-// The picture as a line of text for each row, with # for a block and a dot for an empty square.
-pub fn Grid.lines(self) -> List<Text> {
-  @picture().map(row => row.map(content => content.symbol()).join(" "))
+// Whether the line has this content's symbol at this byte.
+pub spec fn Content.is_printed_at(self, line: [u8], at: Int) -> Bool {
+  line.get(at) is some(byte) and match self {
+    :black => byte == '#'
+    :empty => byte == '.'
+    :letter(letter) => Int(byte) == Int(letter)
+  }
 }
 
-fn Content.symbol(self) -> Text {
+// Whether the line is this row's symbols, with a space between each and the next.
+pub spec fn Grid.is_printed_as(self, row: Size, line: [u8]) -> Bool {
+  line.size == 2 * @dimensions.columns - 1
+    and (every column in 0..@dimensions.columns {
+      @content(Square { row, column }).is_printed_at(line, 2 * column)
+    })
+    and every at, byte in line { at % 2 == 0 or byte == ' ' }
+}
+
+// The picture as a line of text for each row.
+pub fn Grid.lines(self) -> List<Text> {
+  claim result.size == @dimensions.rows and every row, line in result { @is_printed_as(row, line) }
+
+  var lines = List<Text>()
+  for done, contents in @picture() {
+    invariant lines.size == done and every row, line in lines { @is_printed_as(row, line) }
+
+    lines.push(line_of(contents))
+  }
+
+  lines
+}
+
+fn line_of(contents: [Content]) -> Text {
+  claim result.size == max(2 * contents.size - 1, 0)
+  claim every column, content in contents { content.is_printed_at(result, 2 * column) }
+  claim every at, byte in result.bytes { at % 2 == 0 or byte == ' ' }
+
+  var line = ""
+  for done, content in contents {
+    invariant line.size == max(2 * done - 1, 0)
+    invariant every column in 0..done { contents[column].is_printed_at(line, 2 * column) }
+    invariant every at, byte in line.bytes { at % 2 == 0 or byte == ' ' }
+
+    if done > 0 { line.push(' ') }
+    line.push(content.symbol())
+  }
+
+  line
+}
+
+fn Content.symbol(self) -> Ascii {
   match self {
-    :black => "#"
-    :empty => "."
-    :letter(letter) => "{letter}"
+    :black => '#'
+    :empty => '.'
+    :letter(letter) => Ascii(Int(letter))
   }
 }
