@@ -47,7 +47,9 @@ and `nodes NAME...`. Rows and columns count from 1. Time passes only in `wait` a
 ## What's proved
 These hold for any number of nodes, any size of grid, any clock readings, and any run of lost,
 repeated and reordered messages, crashes and restarts.
-- In every grid that a node shows, blocks land on blocks when it's turned halfway around.
+- In every grid that a node shows, blocks land on blocks when it's turned halfway around. That's
+  proved of the rows of text that `show` lays out too: they have each square of each node that's up,
+  in its place, and otherwise only spaces.
 - A grid depends only on which edits it has merged. A square is black exactly if a block on it or
   its opposite is later than every letter typed and block cleared on either. Any other square shows
   its latest letter, unless that was erased.
@@ -70,7 +72,8 @@ repeated and reordered messages, crashes and restarts.
 ## What's only tested
 - That the simulation keeps firing timers and carrying messages until the nodes are quiet. A
   `settle` panics if that takes 100 times as long as it should, or if the copies then differ.
-- The simulation's timing and faults, reading and making up scripts, and turning grids into text.
+- The simulation's timing and faults, reading and making up scripts, the names above the grids, and
+  printing the rows once they're laid out.
 
 The tests compare random runs with a plain model after every event. A run of 300,000 edits on five
 nodes takes about 10 seconds. Traffic grows with the square of the number of nodes.

@@ -1,6 +1,6 @@
 // Plays a script on a simulation, and puts what happens into words.
 import time
-import unicode
+import ./display { Display }
 import ./edits { Edit }
 import ./node { Message }
 import ./script { Mistake, Script }
@@ -29,16 +29,8 @@ fn since_start(moment: Moment) -> Text { time.format_duration(moment - Moment.ep
 
 // Every node's grid, side by side.
 fn grids(simulation: Simulation, names: [Text]) -> Text {
-  var rows = List.filled(1 + simulation.cluster.dimensions.rows, List<Text>())
-  for id, machine in simulation.cluster.machines {
-    rows[0].push(if machine.is_up { "{names[id]}  " } else { "{names[id]} (down)  " })
-    for row, line in machine.node.grid.lines() {
-      rows[1 + row].push(if machine.is_up { "{line}  " } else { "" })
-    }
-  }
-
-  lines = unicode.format_table(rows, []).lines().map(line => "{line.trim_end()}\n")
-  "At {since_start(simulation.now)}:\n{lines.join("")}\n"
+  shown = Display(simulation.cluster, names)
+  "At {since_start(simulation.now)}:\n{shown.heading}\n{shown.rows.join("\n")}\n\n"
 }
 
 fn verdict(simulation: Simulation) -> Text {
