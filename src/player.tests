@@ -4,9 +4,9 @@ import ./grid { Dimensions }
 import ./model
 import ./script
 
-fn played(text: Str, is_traced: Bool = false) -> Text {
+fn played(text: Str) -> Text {
   var output = ""
-  play(script.parse(text), is_traced, lines => output.add(lines))
+  play(script.parse(text), false, lines => output.add(lines))
   output
 }
 

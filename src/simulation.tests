@@ -57,6 +57,40 @@ test "a repeated message is delivered twice" {
     and simulation.counts.repeated == simulation.counts.sent
 }
 
+// The offers of 1,000 edits by node 0, as they come due: when, with what fate, and of which edit.
+// It stops before any timer fires.
+fn first_offers(settings: [Step]) -> List<(Duration, Fate, Edit)> {
+  var simulation = after(settings + List.filled(1000, block_by_0))
+  var offers = List<(Duration, Fate, Edit)>()
+  simulation.run(:wait(100ms), (state, event) => {
+    if event is :carried(message, fate) and message.kind is :offer and message.to == 1 {
+      offers.push((state.now - Moment.epoch(), fate, message.edits[0]))
+    }
+  })
+
+  offers
+}
+
+// The other tests would pass on a network that had stopped misbehaving.
+test "messages are lost and repeated about as often as asked, and never at 0%" {
+  (percent, slack) = each((Percent(0), 0), (30, 60), (90, 40), (100, 0))
+  lost = first_offers([:set_loss(percent)]).count(((_, fate, _)) => fate is :lost)
+  repeated = first_offers([:set_repeat(percent)]).size - 1000
+  expect (lost - 10 * percent).abs() <= slack and (repeated - 10 * percent).abs() <= slack
+}
+
+test "messages take any time up to the delay, overtake each other, and depend on the seed" {
+  offers = first_offers([])
+  expect Set.of(offers.map(((took, _, _)) => took)) == Set.of(List.filled_by(51, ms => ms * 1ms))
+  expect not offers.map(((_, _, change)) => change.stamp).is_sorted()
+  expect first_offers([:set_seed(1)]) != first_offers([:set_seed(2)])
+}
+
+test "a split works both ways, and replaces the last one" {
+  expect after([:split([1]), block_by_0, letter_by_1, :wait(5s)]).rows() == "# . # | . . A | # . #"
+  expect after([:split([1]), :split([2]), block_by_0, :wait(5s)]).rows() == "# . # | # . # | . . ."
+}
+
 test "nodes that agree send nothing" {
   var simulation = after([block_by_0, letter_by_1, :settle])
   sent = simulation.counts.sent

@@ -39,5 +39,12 @@ expect_text err "isn't UTF-8"
 expect_exit 2 "$PROGRAM" play missing
 expect_text err 'no such file or folder'
 
+if [ -w /dev/full ]; then
+  for arguments in 'play script' 'random --script'; do
+    expect_exit 3 sh -c "\"\$PROGRAM\" $arguments > /dev/full"
+    expect_text err 'the output is incomplete'
+  done
+fi
+
 expect_exit 0 "$PROGRAM" --help
 expect_text out usage
