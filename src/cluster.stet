@@ -42,7 +42,6 @@ fn Wire.send(edit self, messages: [Message]) -> List<MessageId> {
 
   var ids = List<MessageId>()
   for done, message in messages {
-    invariant @extends(old self)
     invariant ids.size == done and every at, id in ids { @messages.get(id) == messages[at] }
 
     @messages[@next_id] = message

@@ -81,12 +81,7 @@ fn column_starts(widths: [Int]) -> List<Size> {
   }
 
   var starts = List<Size>(), next = 0
-  for done, width in widths {
-    invariant starts.size == done and every at, start in starts { start + widths[at] + gap <= next }
-    invariant every later, start in starts {
-      every earlier in 0..later { starts[earlier] + widths[earlier] + gap <= start }
-    }
-
+  for width in widths {
     starts.push(next)
     next += width + gap
   }

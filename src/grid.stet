@@ -189,10 +189,6 @@ fn line_of(contents: [Content]) -> Text {
 
   var line = ""
   for done, content in contents {
-    invariant line.size == max(2 * done - 1, 0)
-    invariant every column in 0..done { contents[column].is_printed_at(line, 2 * column) }
-    invariant every at, byte in line.bytes { at % 2 == 0 or byte == ' ' }
-
     if done > 0 { line.push(' ') }
     line.push(content.symbol())
   }

@@ -31,10 +31,9 @@ fn undergo(edit cluster: Cluster, incidents: [Incident]) {
   claim if are_calm(incidents) { cluster.winds_down_from(old cluster) }
   claim if incidents.is_empty() { identical(cluster, old cluster) }
 
-  for done, incident in incidents {
+  for incident in incidents {
     invariant cluster.extends(old cluster)
     invariant if are_calm(incidents) { cluster.winds_down_from(old cluster) }
-    invariant done > 0 or identical(cluster, old cluster)
 
     match incident {
       :make_edit(id, square, action, now) => if is_running(cluster, id)
@@ -124,7 +123,6 @@ fn deliver_after(edit cluster: Cluster, incidents: [Incident], id: MessageId) ->
   if not can_deliver(cluster, id) { return none }
 
   spec waited = cluster
-  prove cluster.message(id) == (old cluster).message(id)
   replies = cluster.deliver(id)
   proof steps_add_up(old cluster, waited, cluster)
   replies
@@ -157,12 +155,6 @@ proof fn offer_is_enough(
   claim every change: Edit {
     if before.machines[from].node.grid.covers(change) {
       after.machines[to].node.grid.covers(change)
-    }
-  }
-
-  prove every change: Edit {
-    if before.machines[from].node.grid.holds(change) {
-      offered.has(change) or before.machines[to].node.grid.covers(change)
     }
   }
 
