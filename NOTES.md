@@ -10,6 +10,7 @@
 3. My edit sorts after every edit that I had already seen, whatever my clock says, and even after a restart. So it shows on my grid at once.
 4. Once messages get through, everybody has the same grid.
 5. An edit that a node has shown is never lost, not to a crash and not to the network. Only a later edit replaces it.
+6. My edit has a timestamp that no other edit has. Its time is what my clock says, unless I've already seen an edit with a later time.
 
 ## Other rules
 - If two stamps have the same time and counter, the node that's listed later wins.
@@ -18,7 +19,7 @@
 - A grid may be any rectangle, and starts empty. Lower-case letters are typed as capitals.
 - A node that's down shows no grid. It's a mistake in a script to edit on it, to crash it again, to restart a node that's up, or to `settle` while the loss is 100%. The run stops at that line. Other mistakes in how a line is written are reported before anything is played.
 - Messages are still lost, delayed and repeated during `settle`. So `random --loss 100` turns the loss off before it settles.
-- A `settle` that goes on 100 times as long as its loss should need is a bug in the program, so the run stops with a panic (exit code 101).
+- A `settle` never waits forever for nodes that won't go quiet. That would be a bug in the program, so the run stops with a panic (exit code 101).
 - A message's fate is decided when it's due to arrive, and each copy of a repeated one has its own. A new `split` replaces the last one.
 - A node offers its unconfirmed edits again after twice the longest delay, plus 100 ms. That's also when it passes on other nodes' edits. A long `wait` while a node can't be reached simulates every one of those offers.
 - A run stops with exit code 1 if a clock would be more than about 18,000 years from the start. Only memory limits the size of the grid and the number of nodes.

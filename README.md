@@ -47,9 +47,13 @@ and `nodes NAME...`. Rows and columns count from 1. Time passes only in `wait` a
 ## What's proved
 These hold for any number of nodes, any size of grid, any clock readings, and any run of lost,
 repeated and reordered messages, crashes and restarts.
-- In every grid that a node shows, blocks land on blocks when it's turned halfway around. That's
-  proved of the rows of text that `show` lays out too: they have each square of each node that's up,
-  in its place, and otherwise only spaces.
+
+**Symmetry**
+- In every grid that a node shows, blocks land on blocks when it's turned halfway around.
+- That's also true of the rows of text that `show` lays out (src/display.stet). They have each square
+  of each node that's up, in its place, and otherwise only spaces.
+
+**Who wins**
 - A grid depends only on which edits it has merged. A square is black exactly if a block on it or
   its opposite is later than every letter typed and block cleared on either. Any other square shows
   its latest letter, unless that was erased.
@@ -59,21 +63,36 @@ repeated and reordered messages, crashes and restarts.
 - A new edit's stamp has the time on its node's clock, or the latest time among the edits that the
   node has merged, whichever is later. So a stamp's time is always one that some clock has shown.
 - A node never forgets an edit, unless a later one replaces it, and a restart doesn't change its grid.
-- One offer that arrives, however late and whatever happens meanwhile, gives the peer every edit
-  that the sender had when it sent it. If a node's timer fires and it sends a peer no offer, the peer
-  has them all already.
-- Once every node has every edit, one offer and its receipt end a node's offers to that peer. Only a
-  new edit or a restart can start them again.
-- So from any state with all nodes up, once the edits stop, a round in which each node gets an offer
-  through to each peer makes all copies identical. A second, with its receipts, makes the nodes quiet.
+
+**Catching up** (src/proofs/catching_up.stet). An *exchange* is the offer that a node sends a peer
+when its timer fires, and the receipt for it.
+- If that offer arrives, however late and whatever happens meanwhile, the peer has merged every edit
+  that the node had when it sent it. If the node sends it no offer, the peer has them already.
+- Once every node has every edit, one exchange that gets through ends the node's offers to that
+  peer. Only a new edit or a restart can undo that.
+- So from any state with all nodes up, a round of one exchange from each node to each other makes
+  all copies identical, and after a second round no node has anything left to offer.
 - Whenever all nodes are up and none has anything left to offer, each has merged every edit that was
   ever made and no others, so all copies are identical.
 
+**Where the proofs stop**
+- A round is proved with its exchanges one after another, and no edits or crashes among them. For
+  exchanges that overlap, as the simulation's do, what's proved is the two rules on a single exchange.
+- They don't say that a timer ever fires, or that a message ever gets through.
+- They take it that a disk keeps all that was saved, and that no message is altered or forged.
+- They say nothing of a step that panics or runs out of memory.
+
+## What's checked at run time
+- A `settle` panics if the nodes aren't quiet after 100 times as many retries as its loss should
+  need. That limit counts on simulated time moving on, which is only tested.
+- After a `settle`, the run panics unless every node is quiet and all copies are identical.
+
 ## What's only tested
-- That the simulation keeps firing timers and carrying messages until the nodes are quiet. A
-  `settle` panics if that takes 100 times as long as it should, or if the copies then differ.
-- The simulation's timing and faults, reading and making up scripts, the names above the grids, and
-  printing the rows once they're laid out.
+- That the simulation keeps a timer set for each node that has something to offer, and carries
+  messages until the nodes are quiet.
+- That it loses, delays and repeats messages, splits the network and sets clocks as it's told to.
+- Reading and making up scripts, traces and exit codes.
+- The names above the grids, and joining and printing the rows once they're laid out.
 
 The tests compare random runs with a plain model after every event. A run of 300,000 edits on five
 nodes takes about 10 seconds. Traffic grows with the square of the number of nodes.

@@ -1,7 +1,7 @@
 // Getting messages through makes the copies agree, and then makes the nodes quiet.
-// A claim can't take a step, so these functions
-// take the steps, from any state that a Cluster can be in, and claim how they end. Only tests call
-// them.
+//
+// A claim can't take a step, so these functions take the steps, from any state that a Cluster can
+// be in, and claim how they end. Only tests call them.
 part of cluster
 
 // All that can happen to a cluster. Losing a message is discarding it before it's delivered.
