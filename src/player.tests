@@ -22,6 +22,7 @@ test "each grid is under its name, however wide that is, and a node that's down 
 
     """
   expect played("grid 2 2\nnodes a\ncrash a\nshow") == "At 0s:\na (down)\n\n\n\n"
+  expect played("grid 1 1\nnodes \u{feff}a b\nshow") == "At 0s:\n\u{feff}a    b\n.    .\n\n"
 }
 
 type Short = Int where 1 <= it <= 5
@@ -54,6 +55,8 @@ test "what's shown is a library's table of the model's grids" (
     }
   }
 
-  lines = unicode.format_table(cells, []).lines().map(line => "{line.trim_end()}\n")
+  // `lines` would drop a byte-order mark from the first name.
+  laid_out = unicode.format_table(cells, [])
+  lines = laid_out.trim_suffix("\n").split('\n').map(line => "{line.trim_end()}\n")
   expect grids(simulation, people.map(person => person.name)) == "At 0s:\n{lines.join("")}\n"
 }
