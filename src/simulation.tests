@@ -50,6 +50,13 @@ test "nodes catch up by themselves once messages get through" {
   expect after([fault, block_by_0, :wait(5s), repair, :wait(1m)]).rows() == "# . # | # . # | # . #"
 }
 
+test "a lost edit is soon offered again on a network that used to be slow" {
+  var simulation = after([:set_delay(1h), block_by_0, :set_delay(50ms), :set_loss(100)])
+  simulation.play([:make_edit(0, Square { row: 0, column: 1 }, :write('A')), :wait(1s)])
+  simulation.play([:set_loss(0), :wait(1m)])
+  expect simulation.rows() == "# A # | # A # | # A #"
+}
+
 test "a repeated message is delivered twice" {
   var simulation = after([:set_repeat(100), block_by_0]), deliveries = 0
   simulation.run(:settle, (_, event) => if event is :carried(_, :delivered) { deliveries += 1 })
