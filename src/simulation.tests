@@ -176,6 +176,27 @@ test "every settle ends with quiet nodes that show the model's grid" (
   }
 }
 
+// A settle waits as long as it takes, so only a wait shows that nodes are slow to catch up.
+test "whatever came before, a sound network brings agreement within one retry and one delay" (
+  seed: u64,
+  moves: List<Move>,
+  delay_ms: u8,
+) {
+  var simulation = after([:set_seed(seed)])
+  for move in moves { simulation.play(simulation.steps_for(move)) }
+
+  delay = Duration.from_ms(delay_ms)
+  simulation.play([:heal, :set_loss(0), :set_delay(delay)])
+  for id in 0..3 {
+    if not simulation.is_up(id) { simulation.play([:restart(id)]) }
+  }
+
+  retry = delay * 2 + 100ms
+  simulation.play([:wait(retry + delay)])
+  expected = model.expected_lines(1, 3, simulation.cluster.history)
+  for id in 0..3 { expect simulation.lines(id) == expected }
+}
+
 test "a fast clock beats an edit that didn't see it, but not one that did" {
   fast: Step = :set_clock(0, 24h * 365 * 10_000)
   expect after([fast, :split([0]), block_by_0, :wait(1s), letter_by_1, :settle]).rows()
