@@ -21,5 +21,5 @@
 - Messages are still lost, delayed and repeated during `settle`. So `random --loss 100` turns the loss off before it settles.
 - A `settle` never waits forever for nodes that won't go quiet. That would be a bug in the program, so the run stops with a panic (exit code 101).
 - A message's fate is decided when it's due to arrive, and each copy of a repeated one has its own. A new `split` replaces the last one.
-- A node offers its unconfirmed edits again after twice the longest delay, plus 100 ms. That's also when it passes on other nodes' edits. A long `wait` while a node can't be reached simulates every one of those offers.
+- A node offers its unconfirmed edits again within twice the current `delay`, plus 100 ms. That's also when it passes on other nodes' edits. A shorter `delay` brings the next offer forward, but not a message that's already on its way. A long `wait` while a node can't be reached simulates every one of those offers.
 - A run stops with exit code 1 if a clock would be more than about 18,000 years from the start. Only memory limits the size of the grid and the number of nodes.

@@ -78,7 +78,7 @@ pub fn Simulation.run<E>(edit self, step: Step, watch: fn(Simulation, Event) fai
     :set_seed(seed) => @rng = random.new(seed)
     :set_loss(loss) => @loss = loss
     :set_repeat(repeat) => @repeat = repeat
-    :set_delay(delay) => @delay = delay
+    :set_delay(delay) => @set_delay(delay)
     :wait(span) => @wait(span, watch)
     :settle => @settle(watch)
   }
@@ -117,6 +117,20 @@ fn Simulation.restart<E>(edit self, id: NodeId, watch: fn(Simulation, Event) fai
   watch(self, :restarted(id))
 }
 
+// A node has just one timer, so one that was set on a slower network would hold up all its retries.
+fn Simulation.set_delay(edit self, delay: Span) {
+  is_faster = delay < @delay
+  @delay = delay
+  if not is_faster { return }
+
+  var agenda = copy @agenda.unordered()
+  for edit pending in agenda {
+    if pending.task is :offer_again(_) { pending.due = min(pending.due, @now + @retry_interval()) }
+  }
+
+  @agenda = Heap.of(agenda, is_sooner)
+}
+
 fn Simulation.wait<E>(edit self, span: Span, watch: fn(Simulation, Event) fails E) {
   @run_until(@time_in(span), watch)
 }
@@ -148,7 +162,7 @@ fn settling_rounds(loss: Percent) -> Int {
 }
 
 // Returns whether the agenda ran out in time. A round lasts until all that was on the agenda at its
-// start has happened, so every timer fires in it, whatever the delay was when that timer was set.
+// start has happened, so every timer fires in it.
 fn Simulation.run_until_idle<E>(
   edit self,
   rounds: Int,
@@ -202,6 +216,9 @@ fn Simulation.choose_fate(edit self, message: Message) -> Fate {
 
 fn Simulation.choose_delay(edit self) -> Duration { @rng.between(0, @delay.ms()) * 1ms }
 
+// This outlasts a round trip, so that offers don't pile up on a slow network.
+fn Simulation.retry_interval(self) -> Duration { @delay * 2 + 100ms }
+
 // Ends a node's step: puts its messages on their way, and sets its timer if it needs one.
 fn Simulation.send(edit self, sender: NodeId, ids: [MessageId]) {
   for id in ids {
@@ -210,10 +227,9 @@ fn Simulation.send(edit self, sender: NodeId, ids: [MessageId]) {
     @schedule(@choose_delay(), :arrive(id, will_repeat))
   }
 
-  // The timer outlasts a round trip, so that offers don't pile up on a slow network.
   if not @has_timer[sender] and @cluster.machines[sender].node.is_waiting() {
     @has_timer[sender] = true
-    @schedule(@delay * 2 + 100ms, :offer_again(sender))
+    @schedule(@retry_interval(), :offer_again(sender))
   }
 }
 
