@@ -64,6 +64,15 @@ test "a repeated message is delivered twice" {
     and simulation.counts.repeated == simulation.counts.sent
 }
 
+test "both copies of a repeated message arrive within the delay" {
+  var simulation = after([:set_repeat(100)] + List.filled(10, block_by_0)), offers = 0
+  simulation.run(:wait(50ms), (_, event) => {
+    if event is :carried(message, _) and message.kind is :offer { offers += 1 }
+  })
+
+  expect offers == 10 * 2 * 2  // Each edit goes to two peers, twice.
+}
+
 // The offers of 1,000 edits by node 0, as they come due: when, with what fate, and of which edit.
 // It stops before any timer fires.
 fn first_offers(settings: [Step]) -> List<(Duration, Fate, Edit)> {
