@@ -102,6 +102,33 @@ test "messages take any time up to the delay, overtake each other, and depend on
   expect first_offers([:set_seed(1)]) != first_offers([:set_seed(2)])
 }
 
+test "no offer or receipt takes longer than the delay that it was sent with" (
+  seed: u64,
+  loss: Percent,
+  repeat: Percent,
+  delay_ms: u16,
+  slowdown_ms: u8,
+) {
+  offer_delay = Duration.from_ms(delay_ms)
+  receipt_delay = offer_delay + Duration.from_ms(slowdown_ms)
+  var simulation = after([:set_seed(seed), :set_loss(loss), :set_repeat(repeat)])
+  simulation.play([:set_delay(offer_delay)] + List.filled(10, block_by_0))
+  simulation.play([:set_delay(receipt_delay)])
+
+  // This stops just before the first retry, so every offer was sent at the start.
+  var answered = Map<(NodeId, List<Edit>), Moment>()
+  simulation.run(:wait(offer_delay * 2 + 99ms), (state, event) => {
+    :carried(message, fate) = event else panic("a wait only carries messages")
+    if message.kind is :offer {
+      expect state.now - Moment.epoch() <= offer_delay
+      if fate is :delivered { answered[(message.to, message.edits)] = state.now }
+    } else {
+      expect answered.get((message.from, message.edits)) is some(sent)
+        and state.now - sent <= receipt_delay
+    }
+  })
+}
+
 test "a split works both ways, and replaces the last one" {
   expect after([:split([1]), block_by_0, letter_by_1, :wait(5s)]).rows() == "# . # | . . A | # . #"
   expect after([:split([1]), :split([2]), block_by_0, :wait(5s)]).rows() == "# . # | # . # | . . ."
