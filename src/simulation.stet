@@ -198,13 +198,7 @@ fn Simulation.arrive<E>(
   fate = @choose_fate(message)
   if fate is :delivered { @send(message.to, @cluster.deliver(id)) } else { @counts.dropped += 1 }
 
-  if will_repeat {
-    @counts.repeated += 1
-    @schedule(@choose_delay(), :arrive(id, will_repeat: false))
-  } else {
-    @cluster.discard(id)
-  }
-
+  if will_repeat { @counts.repeated += 1 } else { @cluster.discard(id) }
   watch(self, :carried(message, fate))
 }
 
@@ -221,15 +215,25 @@ fn Simulation.retry_interval(self) -> Duration { @delay * 2 + 100ms }
 
 // Ends a node's step: puts its messages on their way, and sets its timer if it needs one.
 fn Simulation.send(edit self, sender: NodeId, ids: [MessageId]) {
-  for id in ids {
-    @counts.sent += 1
-    will_repeat = @rng.below(100) < @repeat
-    @schedule(@choose_delay(), :arrive(id, will_repeat))
-  }
+  for id in ids { @dispatch(id) }
 
   if not @has_timer[sender] and @cluster.machines[sender].node.is_waiting() {
     @has_timer[sender] = true
     @schedule(@retry_interval(), :offer_again(sender))
+  }
+}
+
+// Both copies of a repeated message set off now. The later one is the one that discards it.
+fn Simulation.dispatch(edit self, id: MessageId) {
+  @counts.sent += 1
+  is_repeated = @rng.below(100) < @repeat
+  delay = @choose_delay()
+  if is_repeated {
+    other = @choose_delay()
+    @schedule(min(delay, other), :arrive(id, will_repeat: true))
+    @schedule(max(delay, other), :arrive(id, will_repeat: false))
+  } else {
+    @schedule(delay, :arrive(id, will_repeat: false))
   }
 }
 
