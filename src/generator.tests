@@ -82,3 +82,9 @@ test "the default script has every kind of edit and fault" {
     expect commands.has(command)
   }
 }
+
+fn count_lines(settings: Settings, command: Str) -> Int {
+  generate(settings).lines().count(line => line.cut(' ').0 == command)
+}
+
+expect count_lines(Settings { edits: 100, crashes: 100 }, "crash") == 100
