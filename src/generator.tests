@@ -88,3 +88,17 @@ fn count_lines(settings: Settings, command: Str) -> Int {
 }
 
 expect count_lines(Settings { edits: 100, crashes: 100 }, "crash") == 100
+
+test "a script has as many edits, crashes and splits as asked" (
+  seed: u64,
+  peers: Few,
+  crashes: Percent,
+  splits: Percent,
+) {
+  settings = Settings { seed, nodes: 1 + peers, edits: 2000, crashes, splits }
+  expect ["type", "block", "clear", "erase"].sum(action => count_lines(settings, action)) == 2000
+  for (fault, percent) in [("crash", crashes), ("split", splits)] {
+    slack = if percent is 0 | 100 { 0 } else { 140 }  // over six standard deviations
+    expect (count_lines(settings, fault) - 20 * percent).abs() <= slack
+  }
+}
