@@ -106,8 +106,9 @@ fn Generator.choose_square(edit self) {
 
 fn Generator.add_faults(edit self) {
   // A crash comes before the wait, so that it catches messages on their way.
-  victim = @rng.below(@settings.nodes)
-  if @is_up[victim] and @happens(@settings.crashes) {
+  if @happens(@settings.crashes) {
+    running = List.filled_by(@settings.nodes, id => id).filter(id => @is_up[id])
+    victim = @rng.choice(running) else panic("the node that just edited is up")
     @is_up[victim] = false
     @add("crash {name(victim)}")
   }
