@@ -25,6 +25,15 @@ test "each grid is under its name, however wide that is, and a node that's down 
   expect played("grid 1 1\nnodes \u{feff}a b\nshow") == "At 0s:\n\u{feff}a    b\n.    .\n\n"
 }
 
+fn traced(parsed: Script) -> Text {
+  var output = ""
+  play(parsed, true, lines => output.add(lines))
+  output
+}
+
+expect traced(script.parse("grid 1 1\nnodes \u{1b}[2J\ncrash \u{1b}[2J"))
+  == "       0s  \u{fffd}[2J crashes\n"
+
 type Short = Int where 1 <= it <= 5
 data Person { name: Text, is_up: Bool, moves: List<(u8, u8, Action)> }
 
