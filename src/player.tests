@@ -34,6 +34,34 @@ fn traced(parsed: Script) -> Text {
 expect traced(script.parse("grid 1 1\nnodes \u{1b}[2J\ncrash \u{1b}[2J"))
   == "       0s  \u{fffd}[2J crashes\n"
 
+// This has every kind of event, and every fate of a message.
+const eventful = """
+  grid 1 1
+  nodes a b
+  crash b
+  block a 1 1
+  wait 1s
+  show
+  split a
+  restart b
+  wait 1s
+  loss 100
+  heal
+  wait 1s
+  loss 0
+  settle
+  """
+
+test "whatever the nodes are named, nothing that's printed can disturb a terminal" (
+  first: Text,
+  second: Text,
+) {
+  output = traced(Script { ..script.parse(eventful), names: [first, second] })
+  expect output.char_list()
+    .all(character => character == '\n' or not character.is_unsafe_to_print())
+  expect output.count("\n") == traced(script.parse(eventful)).count("\n")
+}
+
 type Short = Int where 1 <= it <= 5
 data Person { name: Text, is_up: Bool, moves: List<(u8, u8, Action)> }
 
