@@ -17,6 +17,7 @@
 - A node that's up accepts any edit, even one that changes nothing that it shows. So typing on a block clears it and its opposite, and clearing a white square beats an earlier block that hasn't arrived yet.
 - Erasing never places or clears a block. On a block, it removes the covered letter.
 - A grid may be any rectangle, and starts empty. Lower-case letters are typed as capitals.
+- A control character in a node's name is printed as `�`, above the grids and in a trace.
 - A node that's down shows no grid. It's a mistake in a script to edit on it, to crash it again, to restart a node that's up, or to `settle` while the loss is 100%. The run stops at that line. Other mistakes in how a line is written are reported before anything is played.
 - Messages are still lost, delayed and repeated during `settle`. So `random --loss 100` turns the loss off before it settles.
 - A `settle` never waits forever for nodes that won't go quiet. That would be a bug in the program, so the run stops with a panic (exit code 101).

@@ -64,9 +64,11 @@ pub fn Display.new(cluster: Cluster, names: [Text]) -> Display {
   Display { heading: heading.trim_end(), rows: lines, starts }
 }
 
-// A table of one cell has the name with anything that could disturb a terminal taken out.
+// A table of one cell has the text with anything that could disturb a terminal taken out.
+pub fn printable(text: Str) -> Text { unicode.format_table([["{text}"]], []).trim_suffix("\n") }
+
 fn title(name: Str, is_up: Bool) -> Text {
-  unicode.format_table([[if is_up { "{name}" } else { "{name} (down)" }]], []).trim_suffix("\n")
+  printable(if is_up { "{name}" } else { "{name} (down)" })
 }
 
 // A node that's down shows no grid.

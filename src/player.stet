@@ -1,6 +1,6 @@
 // Plays a script on a simulation, and puts what happens into words.
 import time
-import ./display { Display }
+import ./display { Display, printable }
 import ./edits { Edit }
 import ./node { Message }
 import ./script { Mistake, Script }
@@ -8,13 +8,14 @@ import ./simulation { Event, Refusal, Simulation }
 
 // Gives `print` whole lines. With `is_traced`, they include one for every event.
 pub fn play<E>(script: Script, is_traced: Bool, print: fn(Str) fails E) {
-  var simulation = Simulation(script.names.size, script.dimensions)
+  names = script.names.map(name => printable(name))
+  var simulation = Simulation(names.size, script.dimensions)
   for (line_number, command) in script.commands {
     match command {
-      :show => print(grids(simulation, script.names))
+      :show => print(grids(simulation, names))
       :step(step) => {
         simulation.run(step, (state, event) => if is_traced {
-          print("{since_start(state.now).pad_start(9)}  {describe(event, script.names)}\n")
+          print("{since_start(state.now).pad_start(9)}  {describe(event, names)}\n")
         }) catch Refusal(refusal) {
           fail Mistake { line_number, message: refusal.message }
         }

@@ -4,11 +4,14 @@ import ./grid { Dimensions }
 import ./model
 import ./script
 
-fn played(text: Str) -> Text {
+fn output_of(parsed: Script, is_traced: Bool) -> Text {
   var output = ""
-  play(script.parse(text), false, lines => output.add(lines))
+  play(parsed, is_traced, lines => output.add(lines))
   output
 }
+
+fn played(text: Str) -> Text { output_of(script.parse(text), false) }
+fn traced(parsed: Script) -> Text { output_of(parsed, true) }
 
 test "each grid is under its name, however wide that is, and a node that's down leaves a blank" {
   expect played(
@@ -23,12 +26,6 @@ test "each grid is under its name, however wide that is, and a node that's down 
     """
   expect played("grid 2 2\nnodes a\ncrash a\nshow") == "At 0s:\na (down)\n\n\n\n"
   expect played("grid 1 1\nnodes \u{feff}a b\nshow") == "At 0s:\n\u{feff}a    b\n.    .\n\n"
-}
-
-fn traced(parsed: Script) -> Text {
-  var output = ""
-  play(parsed, true, lines => output.add(lines))
-  output
 }
 
 expect traced(script.parse("grid 1 1\nnodes \u{1b}[2J\ncrash \u{1b}[2J"))
