@@ -63,6 +63,7 @@ repeated and reordered messages, crashes and restarts.
 - A new edit's stamp has the time on its node's clock, or the latest time among the edits that the
   node has merged, whichever is later. So a stamp's time is always one that some clock has shown.
 - A node never forgets an edit, unless a later one replaces it, and a restart doesn't change its grid.
+  It does forget its receipts, and so has its whole grid to offer again.
 
 **Catching up** (src/proofs/catching_up.stet). An *exchange* is the offer that a node sends a peer
 when its timer fires, and the receipt for it.

@@ -234,6 +234,11 @@ pub fn Cluster.restart(edit self, id: NodeId) {
     }
   }
 
+  // The receipts were only in memory, so it has its whole grid to offer again.
+  claim @machines[id].is_up and every peer: NodeId {
+    every change: Edit { not @machines[id].node.has_passed_on(peer, change) }
+  }
+
   node = Node.start(id, @machines.size, @dimensions, @machines[id].journal)
   proof same_edits_show_the_same(@machines[id].node.grid, node.grid, @machines[id].journal)
   proof same_edits_cover_the_same(@machines[id].node.grid, node.grid, @machines[id].journal)

@@ -141,6 +141,19 @@ test "nodes that agree send nothing" {
   expect simulation.counts.sent == sent
 }
 
+test "a crash loses the receipts, so a restart offers the whole grid at once" {
+  var simulation = after([block_by_0, :settle, :crash(2), :restart(2)])
+  var offers = List<(NodeId, NodeId, List<Edit>)>()
+  simulation.run(:wait(50ms), (_, event) => {
+    if event is :carried(message, _) and message.kind is :offer {
+      offers.push((message.from, message.to, message.edits))
+    }
+  })
+
+  history = simulation.cluster.history
+  expect offers.sorted_by(((_, to, _)) => to) == [(2, 0, history), (2, 1, history)]
+}
+
 test "settling gives up on nodes that can't go quiet" {
   (fault, repair) =
     each((Step.set_loss(100), Step.set_loss(0)), (:split([1]), :heal), (:crash(2), :restart(2)))
