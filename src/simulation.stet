@@ -194,6 +194,10 @@ fn Simulation.arrive<E>(
   will_repeat: Bool,
   watch: fn(Simulation, Event) fails E,
 ) {
+  // A message is kept for its second copy, and no longer.
+  claim if will_repeat { Cluster.discard never called }
+  claim if succeeds and not will_repeat { Cluster.discard(_, id) called }
+
   message = copy @cluster.message(id)
   fate = @choose_fate(message)
   if fate is :delivered { @send(message.to, @cluster.deliver(id)) } else { @counts.dropped += 1 }

@@ -38,6 +38,11 @@ test "a message takes no longer than the delay" {
   expect after([:set_delay(1h), block_by_0, :wait(50ms)]).rows() == "# . # | . . . | . . ."
 }
 
+test "a shorter delay doesn't hurry a message that's on its way" {
+  expect after([:set_delay(1000h), block_by_0, :crash(0), :set_delay(0s), :wait(1s)]).rows()
+    == "# . # | . . . | . . ."
+}
+
 test "nothing gets through a total loss, across a split, or to a node that's down" {
   expect after([:set_loss(100), block_by_0, :wait(5s)]).rows() == "# . # | . . . | . . ."
   expect after([:split([0, 2]), block_by_0, :wait(5s)]).rows() == "# . # | . . . | # . #"
