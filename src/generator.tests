@@ -1,7 +1,7 @@
 import ./edits { Edit }
 import ./model
 import ./script
-import ./simulation { Simulation }
+import ./simulation { Simulation, Step }
 
 // Plays a generated script. After every event, the node that it happened to has to show what the
 // model makes of the edits that it has been given, and in the end that has to be all of them. Each
@@ -101,4 +101,24 @@ test "a script has as many edits, crashes and splits as asked" (
     slack = if percent is 0 | 100 { 0 } else { 140 }  // over six standard deviations
     expect (count_lines(settings, fault) - 20 * percent).abs() <= slack
   }
+}
+
+test "a script has the network that was asked for, and clocks on both sides within the skew" (
+  seed: u64,
+  loss: Percent,
+  repeat: Percent,
+  delay_ms: u32,
+  skew_seconds: u32,
+) {
+  (delay, skew) = (Duration.from_ms(delay_ms), Duration.from_seconds(skew_seconds))
+  text = generate(Settings { seed, nodes: 100, edits: 0, loss, repeat, delay, skew })
+  var steps = List<Step>(), offsets = List<Duration>()
+  for (_, command) in script.parse(text).commands {
+    :step(step) = command else continue
+    if step is :set_clock(_, offset) { offsets.push(offset) } else { steps.push(step) }
+  }
+
+  expect steps[..4] == [:set_seed(seed), :set_loss(loss), :set_repeat(repeat), :set_delay(delay)]
+  expect offsets.size == 100 and offsets.all(offset => -skew <= offset <= skew)
+  expect offsets.any(offset => offset <= -skew / 2) and offsets.any(offset => offset >= skew / 2)
 }
