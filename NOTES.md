@@ -1,8 +1,11 @@
 # Notes
 
 ## Open questions about the spec
-- **Does a node's disk survive a crash?** The spec doesn't say. Here it does: a crash loses the node's memory, and nothing that it had saved. A node that loses its disk isn't simulated.
-- **Should an edit from a clock that's far ahead be refused?** Here it never is, since copies have to agree however much the clocks disagree. So a fast clock wins against edits that were made without seeing its own, but never against one that was made after seeing it.
+- **Does a node's disk survive a crash?** The spec doesn't say. Here it does: a crash loses the node's memory, and nothing that it had saved. A node that loses its disk isn't simulated, and wouldn't catch up: its peers have its receipts, so they offer it nothing old until one of them restarts. The alternative is for a node that starts to ask its peers for their grids.
+- **Should an edit from a clock that's far ahead be refused?** Here it never is, since copies have to agree however much the clocks disagree. So a fast clock wins against edits that were made without seeing its own, but never against one that was made after seeing it. Its time also spreads to every node, and stays after the clock is put right. Until the true time gets there, conflicts go by the counter, so two edits beat one that's made an hour later without seeing them. The alternative is to hold back such an edit, and then copies wouldn't agree.
+- **Should retries slow down while a node can't be reached?** Here they don't, so nodes catch up as soon as it's back. But a `wait` simulates every retry: with one of three nodes down and a full 15 by 15 grid to offer, a day takes 7 seconds and 30 days take over 3 minutes. Backing off would make that quick, and make catching up slower after a long outage.
+- **Should `#` start a comment in the middle of a word?** Here it does, though it's also how `show` prints a block. So `type ann 1 1 CAT#DOG` types CAT, with no warning. The alternative is to refuse that line.
+- **Should the grid and the number of nodes have limits?** Here only memory limits them, and running out ends the run with exit code 102. A `settle` on a grid of 10,000 by 10,000 takes 1 GB, and so do 20 edits on 1,000 nodes.
 
 ## Rules that must always hold
 1. Every grid that I'm shown is symmetric: turn it halfway around, and blocks land on blocks.
@@ -21,6 +24,6 @@
 - A node that's down shows no grid. It's a mistake in a script to edit on it, to crash it again, to restart a node that's up, or to `settle` while the loss is 100%. The run stops at that line. Other mistakes in how a line is written are reported before anything is played.
 - Messages are still lost, delayed and repeated during `settle`. So `random --loss 100` turns the loss off before it settles.
 - A `settle` never waits forever for nodes that won't go quiet. That would be a bug in the program, so the run stops with a panic (exit code 101).
-- A message's fate is decided when it's due to arrive, and each copy of a repeated one has its own. A new `split` replaces the last one.
-- A node offers its unconfirmed edits again within twice the current `delay`, plus 100 ms. That's also when it passes on other nodes' edits. A shorter `delay` brings the next offer forward, but not a message that's already on its way. A long `wait` while a node can't be reached simulates every one of those offers.
-- A run stops with exit code 1 if a clock would be more than about 18,000 years from the start. Only memory limits the size of the grid and the number of nodes.
+- A message's fate is decided when it's due to arrive, and each copy of a repeated one has its own delay and fate. A new `split` replaces the last one.
+- A node offers its unconfirmed edits again within twice the current `delay`, plus 100 ms. That's also when it passes on other nodes' edits. A shorter `delay` brings the next offer forward, but not a message that's already on its way.
+- A run stops with exit code 1 if a clock would be more than about 18,000 years from the start.

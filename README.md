@@ -11,7 +11,7 @@ network, where messages are lost, delayed and repeated, nodes crash, and clocks 
     tmp/crossword random --seed 7 --script | tmp/crossword play -
 
 The same script or seed always gives the same run. The exit code is 1 for a mistake in a script, 2
-for a wrong option or a file that can't be read, and 3 if output was lost.
+for a wrong option or a file that can't be read, and 3 if output was lost (141 if its pipe was closed).
 
 ## Scripts
 A script has a command on each line, and `#` starts a comment. It begins with `grid ROWS COLUMNS`
@@ -91,6 +91,8 @@ when its timer fires, and the receipt for it.
 ## What's only tested
 - That the simulation keeps a timer set for each node that has something to offer, and carries
   messages until the nodes are quiet.
+- How soon nodes catch up: within three times the delay plus 100 ms, once all are up and nothing is
+  lost or cut off.
 - That it loses, delays and repeats messages, splits the network and sets clocks as it's told to.
 - Reading and making up scripts, traces and exit codes.
 - The names above the grids, and joining and printing the rows once they're laid out.
