@@ -74,6 +74,41 @@ test "each failure has its message and exit code" with scenarios {
   })
 }
 
+test "a # inside a word is refused before anything is played" with scenarios {
+  message = "a comment needs a space before its `#`"
+  with_tool(() => {
+    input = "grid 3 7\nnodes ann bob\nshow\ntype ann 1 1 CAT#DOG\nshow\n"
+    expect run_command("play -", input: input)
+      == CommandResult { exit_code: 1, stderr: "crossword: line 4: {message}\n" }
+    expect run_command("play -", input: "grid 3 7\nnodes ann bob#2 cy # three people\nshow\n")
+      == CommandResult { exit_code: 1, stderr: "crossword: line 2: {message}\n" }
+  })
+}
+
+test "a comment begins a line or follows white space, and may have a # anywhere" with scenarios {
+  input = """
+    #first
+    grid 3 7 # small
+    nodes ann bob\t# two#three
+      # indented
+    type ann 1 1 CAT #DOG
+    block ann 1 4 # C# is fine here
+    show
+    """
+  stdout = """
+    At 0s:
+    ann              bob
+    C A T # . . .    . . . . . . .
+    . . . . . . .    . . . . . . .
+    . . . # . . .    . . . . . . .
+
+
+    """
+  with_tool(() => {
+    expect run_command("play -", input: input) == CommandResult { stdout }
+  })
+}
+
 test "a random run is the same as playing its script, and depends on the seed" with scenarios {
   with_tool(() => {
     run = run_command("--trace random --seed 5 --edits 20")
