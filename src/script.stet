@@ -24,9 +24,9 @@ pub fn parse(text: Str) -> Script {
   var dimensions: Dimensions? = none, script: Script? = none
   lines = text.lines()
   for index, line in lines {
-    words = line.cut('#').0.words().list()
-    if words.is_empty() { continue }
     {
+      words = without_comment(line).words().list()
+      if words.is_empty() { continue }
       if edit script is some(started) {
         for command in started.parse_line(words) { started.commands.push((index + 1, command)) }
       } else if dimensions is some(known) {
@@ -43,6 +43,24 @@ pub fn parse(text: Str) -> Script {
     line_number: lines.size + 1,
     message: "a script has to begin with `grid` and `nodes`",
   }
+}
+
+fn without_comment(line: Str) -> Str {
+  // Only a comment is left out: from a # that begins the line or follows white space, to the end.
+  claim if succeeds {
+    result.bytes.is_prefix_of(line.bytes) and not result.has('#')
+  }
+
+  claim if succeeds and result.size < line.size {
+    line[result.size] == '#' and (result.is_empty() or line[result.size - 1].is_space())
+  }
+
+  // A line is only refused for its first #, and only if that directly follows something else.
+  claim if fails {
+    line.find('#') is some(at) and at > 0 and not line[at - 1].is_space()
+  }
+
+  line.cut('#').0
 }
 
 fn parse_grid(words: [Str]) -> Dimensions {

@@ -66,3 +66,58 @@ test "a command with the wrong number of words says what it expects" {
   expect message.starts_with("3: expected") and message.contains("`{command}")
   expect mistake_in("{header}split") == "3: expected `split NODE...`"
 }
+
+// This has every command, and every kind of white space.
+const every_command = """
+  grid 2 3
+  nodes ann bob
+
+   type ann 1 1 cat
+  erase\tann 1 2
+  block ann 1 2
+  clear ann\u{c}1\r2
+  crash bob
+  restart bob
+  clock bob -90s
+  split ann bob
+  heal
+  seed 17
+  loss 10%
+  repeat 10%
+  delay 20ms
+  wait 1s
+  settle
+  show
+  """
+
+fn with_line(index: Size, line: Str) -> Text {
+  var lines = every_command.lines().map(original => "{original}")
+  lines[index] = line
+  lines.join("\n")
+}
+
+test "a # anywhere in any command either starts a comment or is refused" (remark: Text) {
+  for index, line in every_command.lines() {
+    for at in 0..=line.size {
+      marked = with_line(index, "{line[..at]}#{remark.replace("\n", "")}{line[at..]}")
+      if at == 0 or " \t\r\u{c}".bytes.has(line[at - 1]) {
+        cut = with_line(index, "{line[..at]} ")
+        expect mistake_in(marked) == mistake_in(cut)
+        if mistake_in(cut) == "none" { expect parse(marked) == parse(cut) }
+      } else {
+        expect mistake_in(marked) == "{index + 1}: a comment needs a space before its `#`"
+      }
+    }
+  }
+}
+
+test "no character that's added to the end of a command is ignored, but white space" (extra: Char) {
+  if " \t\r\n\u{c}".char_list().has(extra) { return }
+  for index, line in every_command.lines() {
+    if line.is_empty() { continue }
+    longer = with_line(index, "{line}{extra}")
+    expect mistake_in(longer) != "none" or parse(longer) != parse(every_command)
+  }
+}
+
+expect mistake_in(every_command) == "none"
