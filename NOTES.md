@@ -4,7 +4,6 @@
 - **Does a node's disk survive a crash?** The spec doesn't say. Here it does: a crash loses the node's memory, and nothing that it had saved. A node that loses its disk isn't simulated, and wouldn't catch up: its peers have its receipts, so they offer it nothing old until one of them restarts. The alternative is for a node that starts to ask its peers for their grids.
 - **Should an edit from a clock that's far ahead be refused?** Here it never is, since copies have to agree however much the clocks disagree. So a fast clock wins against edits that were made without seeing its own, but never against one that was made after seeing it. Its time also spreads to every node, and stays after the clock is put right. Until the true time gets there, conflicts go by the counter, so two edits beat one that's made an hour later without seeing them. The alternative is to hold back such an edit, and then copies wouldn't agree.
 - **Should retries slow down while a node can't be reached?** Here they don't, so nodes catch up as soon as it's back. But a `wait` simulates every retry: with one of three nodes down and a full 15 by 15 grid to offer, a day takes 7 seconds and 30 days take over 3 minutes. Backing off would make that quick, and make catching up slower after a long outage.
-- **Should `#` start a comment in the middle of a word?** Here it does, though it's also how `show` prints a block. So `type ann 1 1 CAT#DOG` types CAT, with no warning. The alternative is to refuse that line.
 - **Should the grid and the number of nodes have limits?** Here only memory limits them, and running out ends the run with exit code 102. A `settle` on a grid of 10,000 by 10,000 takes 1 GB, and so do 20 edits on 1,000 nodes.
 
 ## Rules that must always hold
@@ -14,12 +13,14 @@
 4. Once messages get through, everybody has the same grid.
 5. An edit that a node has shown is never lost, not to a crash and not to the network. Only a later edit replaces it.
 6. My edit has a timestamp that no other edit has. Its time is what my clock says, unless I've already seen an edit with a later time.
+7. No part of a line in my script is ignored, except white space and a comment whose `#` begins the line or follows white space.
 
 ## Other rules
 - If two stamps have the same time and counter, the node that's listed later wins.
 - A node that's up accepts any edit, even one that changes nothing that it shows. So typing on a block clears it and its opposite, and clearing a white square beats an earlier block that hasn't arrived yet.
 - Erasing never places or clears a block. On a block, it removes the covered letter.
 - A grid may be any rectangle, and starts empty. Lower-case letters are typed as capitals.
+- White space in a script is what separates its words: a space, a tab, a carriage return or a form feed. So a `#` that directly follows a no-break space is a mistake.
 - A control character in a node's name is printed as `�`, above the grids and in a trace.
 - A node that's down shows no grid. It's a mistake in a script to edit on it, to crash it again, to restart a node that's up, or to `settle` while the loss is 100%. The run stops at that line. Other mistakes in how a line is written are reported before anything is played.
 - Messages are still lost, delayed and repeated during `settle`. So `random --loss 100` turns the loss off before it settles.

@@ -14,8 +14,11 @@ The same script or seed always gives the same run. The exit code is 1 for a mist
 for a wrong option or a file that can't be read, and 3 if output was lost (141 if its pipe was closed).
 
 ## Scripts
-A script has a command on each line, and `#` starts a comment. It begins with `grid ROWS COLUMNS`
-and `nodes NAME...`. Rows and columns count from 1. Time passes only in `wait` and `settle`.
+A script has a command on each line. It begins with `grid ROWS COLUMNS` and `nodes NAME...`. Rows
+and columns count from 1. Time passes only in `wait` and `settle`.
+
+A `#` at the start of a line or after white space starts a comment, which may have more of them. If
+a line's first `#` directly follows anything else, as in `CAT#DOG`, the line is a mistake.
 
 | Command | What it does |
 |-|-|
@@ -76,6 +79,11 @@ when its timer fires, and the receipt for it.
 - Whenever all nodes are up and none has anything left to offer, each has merged every edit that was
   ever made and no others, so all copies are identical.
 
+**Comments** (src/script.stet)
+- All that's cut from a line before it's split into words is a comment whose `#` begins the line or
+  follows white space. A line is refused for a `#` exactly if its first one follows anything else.
+  That every remaining word is used is only tested.
+
 **Where the proofs stop**
 - A round is proved with its exchanges one after another, and no edits or crashes among them. For
   exchanges that overlap, as the simulation's do, what's proved is the two rules on a single exchange.
@@ -94,7 +102,7 @@ when its timer fires, and the receipt for it.
 - How soon nodes catch up: within three times the delay plus 100 ms, once all are up and nothing is
   lost or cut off.
 - That it loses, delays and repeats messages, splits the network and sets clocks as it's told to.
-- Reading and making up scripts, traces and exit codes.
+- The rest of reading a script, making one up, traces and exit codes.
 - The names above the grids, and joining and printing the rows once they're laid out.
 
 The tests compare random runs with a plain model after every event. A run of 300,000 edits on five

@@ -60,7 +60,12 @@ fn without_comment(line: Str) -> Str {
     line.find('#') is some(at) and at > 0 and not line[at - 1].is_space()
   }
 
-  line.cut('#').0
+  at = line.find('#') else return line
+  if at > 0 and not line[at - 1].is_space() {
+    fail invalid("a comment needs a space before its `#`")
+  }
+
+  line[..at]
 }
 
 fn parse_grid(words: [Str]) -> Dimensions {

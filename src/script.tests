@@ -43,6 +43,7 @@ test mistake_in {
   ""                          => "1: a script has to begin with `grid` and `nodes`"
   "nodes ann"                 => "1: expected `grid ROWS COLUMNS`"
   "grid 0 3"                  => "1: 0 isn't a number of rows or columns"
+  "grid 2 3\u{a0}# small"     => "1: a comment needs a space before its `#`"
   "grid 2 3\nnodes"           => "2: expected `nodes NAME...`"
   "grid 2 3\nnodes a a"       => "2: two nodes are named a"
   header + "grid 2 3"         => "3: `grid` can only be given once"
