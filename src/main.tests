@@ -124,3 +124,38 @@ test "a setting that's out of range is refused" with scenarios {
   option = each("--nodes 0", "--rows 0", "--edits -1", "--loss 101", "--delay=-1s")
   with_tool(() => { expect run_command("random {option}").exit_code == 2 })
 }
+
+fn nodes_line(count: Size) -> Text { "nodes {List.filled_by(count, id => "n{id + 1}").join(" ")}" }
+
+test "a script with too large a grid or too many nodes is refused" with scenarios {
+  with_tool(() => {
+    for grid in ["3 1001", "1001 3", "100000 100000", "3 99999999999999999999"] {
+      expect run_command("play -", input: "grid {grid}\nnodes ann bob\nshow\n") == CommandResult {
+        exit_code: 1,
+        stderr: "crossword: line 1: a grid can have at most 1000 rows and 1000 columns\n",
+      }
+    }
+
+    expect run_command("play -", input: "grid 3 3\n{nodes_line(101)}\nshow\n") == CommandResult {
+      exit_code: 1,
+      stderr: "crossword: line 2: there can be at most 100 nodes\n",
+    }
+  })
+}
+
+test "so is a random run, or its script" with scenarios {
+  (option, limit) = each(("--rows", 1000), ("--columns", 1000), ("--nodes", 100))
+  with_tool(() => {
+    expect run_command("random {option} {limit + 1}{each("", " --script")}") == CommandResult {
+      exit_code: 2,
+      stderr: "crossword: {option} must be at most {limit} (see --help)\n",
+    }
+  })
+}
+
+test "the largest grid can be played on the most nodes" with scenarios {
+  input = "grid 1000 1000\n{nodes_line(100)}\ntype n100 1000 998 CAT\nwait 1s\n"
+  with_tool(() => {
+    expect run_command("play -", input: input) == CommandResult {}
+  })
+}
