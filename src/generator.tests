@@ -122,3 +122,12 @@ test "a script has the network that was asked for, and clocks on both sides with
   expect offsets.size == 100 and offsets.all(offset => -skew <= offset <= skew)
   expect offsets.any(offset => offset <= -skew / 2) and offsets.any(offset => offset >= skew / 2)
 }
+
+test "all sizes that the settings allow make a script that can be played" (settings: Settings) {
+  expect settings.rows <= 1000 and settings.columns <= 1000 and settings.nodes <= 100
+
+  (rows, columns, nodes) = (settings.rows, settings.columns, settings.nodes)
+  parsed = script.parse(generate(Settings { rows, columns, nodes, edits: 5 }))
+  expect (parsed.dimensions.rows, parsed.dimensions.columns, parsed.names.size)
+    == (rows, columns, nodes)
+}

@@ -21,6 +21,13 @@ type Invalid { message: Text }
 fn invalid(message: Str) -> Invalid { Invalid { message } }
 
 pub fn parse(text: Str) -> Script {
+  // All that's played is read here, so nothing that's played is too large.
+  claim if succeeds {
+    result.dimensions.rows <= 1000
+      and result.dimensions.columns <= 1000
+      and result.names.size <= 100
+  }
+
   var dimensions: Dimensions? = none, script: Script? = none
   lines = text.lines()
   for index, line in lines {

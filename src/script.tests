@@ -122,3 +122,34 @@ test "no character that's added to the end of a command is ignored, but white sp
 }
 
 expect mistake_in(every_command) == "none"
+
+// Around the limits, or anywhere up to 2^64.
+type Length = near(Near) | far(u64)
+type Near = Int where 1 <= it <= 1100
+type Crowd = Int where 1 <= it <= 200
+
+fn Length.number(self) -> i128 {
+  match self {
+    :near(number) => number
+    :far(number) => i128(number) + 1
+  }
+}
+
+test "a script is refused for its size exactly if that's beyond the limits" (
+  height: Length,
+  width: Length,
+  nodes: Crowd,
+) {
+  (rows, columns) = (height.number(), width.number())
+  names = List.filled_by(nodes, id => "n{id}")
+  text = "grid {rows} {columns}\nnodes {names.join(" ")}"
+  if rows > 1000 or columns > 1000 {
+    expect mistake_in(text) == "1: a grid can have at most 1000 rows and 1000 columns"
+  } else if nodes > 100 {
+    expect mistake_in(text) == "2: there can be at most 100 nodes"
+  } else {
+    script = parse(text)
+    expect script.dimensions.rows == rows and script.dimensions.columns == columns
+    expect script.names == names
+  }
+}
