@@ -4,7 +4,6 @@
 - **Does a node's disk survive a crash?** The spec doesn't say. Here it does: a crash loses the node's memory, and nothing that it had saved. A node that loses its disk isn't simulated, and wouldn't catch up: its peers have its receipts, so they offer it nothing old until one of them restarts. The alternative is for a node that starts to ask its peers for their grids.
 - **Should an edit from a clock that's far ahead be refused?** Here it never is, since copies have to agree however much the clocks disagree. So a fast clock wins against edits that were made without seeing its own, but never against one that was made after seeing it. Its time also spreads to every node, and stays after the clock is put right. Until the true time gets there, conflicts go by the counter, so two edits beat one that's made an hour later without seeing them. The alternative is to hold back such an edit, and then copies wouldn't agree.
 - **Should retries slow down while a node can't be reached?** Here they don't, so nodes catch up as soon as it's back. But a `wait` simulates every retry: with one of three nodes down and a full 15 by 15 grid to offer, a day takes 7 seconds and 30 days take over 3 minutes. Backing off would make that quick, and make catching up slower after a long outage.
-- **Should the grid and the number of nodes have limits?** Here only memory limits them, and running out ends the run with exit code 102. A `settle` on a grid of 10,000 by 10,000 takes 1 GB, and so do 20 edits on 1,000 nodes.
 
 ## Rules that must always hold
 1. Every grid that I'm shown is symmetric: turn it halfway around, and blocks land on blocks.
@@ -14,6 +13,7 @@
 5. An edit that a node has shown is never lost, not to a crash and not to the network. Only a later edit replaces it.
 6. My edit has a timestamp that no other edit has. Its time is what my clock says, unless I've already seen an edit with a later time.
 7. No part of a line in my script is ignored, except white space and a comment whose `#` begins the line or follows white space.
+8. A grid with more than 1000 rows or 1000 columns, or more than 100 nodes, is refused before anything is played or printed. One within those limits is never refused for its size.
 
 ## Other rules
 - If two stamps have the same time and counter, the node that's listed later wins.

@@ -13,6 +13,9 @@ network, where messages are lost, delayed and repeated, nodes crash, and clocks 
 The same script or seed always gives the same run. The exit code is 1 for a mistake in a script, 2
 for a wrong option or a file that can't be read, and 3 if output was lost (141 if its pipe was closed).
 
+A grid has at most 1000 rows and 1000 columns, and there are at most 100 nodes. More is a mistake in
+a script, and a wrong option for `random`. A script's length and `--edits` have no limit.
+
 ## Scripts
 A script has a command on each line. It begins with `grid ROWS COLUMNS` and `nodes NAME...`. Rows
 and columns count from 1. Time passes only in `wait` and `settle`.
@@ -79,10 +82,12 @@ when its timer fires, and the receipt for it.
 - Whenever all nodes are up and none has anything left to offer, each has merged every edit that was
   ever made and no others, so all copies are identical.
 
-**Comments** (src/script.stet)
+**Reading a script** (src/script.stet)
 - All that's cut from a line before it's split into words is a comment whose `#` begins the line or
   follows white space. A line is refused for a `#` exactly if its first one follows anything else.
   That every remaining word is used is only tested.
+- No script that's accepted has more than 1000 rows, 1000 columns or 100 nodes. That one within the
+  limits is accepted is only tested, and so is the check on `random`'s options.
 
 **Where the proofs stop**
 - A round is proved with its exchanges one after another, and no edits or crashes among them. For

@@ -4,23 +4,26 @@ import cli
 import random
 import time
 import ./grid { Side }
+import ./script { max_nodes, max_side }
 import ./simulation { Percent, Span }
 
-pub type NodeCount = Int where 1 <= it <= 1 << 56  // a Size, but not 0
+type Positive = Int where 1 <= it <= 1 << 56  // a Size, but not 0
+pub type NodeCount = Positive where it <= max_nodes
+pub type SideLength = Side where it <= max_side
 
 pub data Settings {
-  seed: u64 = 1,         // the same seed gives the same run
-  nodes: NodeCount = 3,  // how many people edit
-  rows: Side = 7,        // the height of the grid
-  columns: Side = 7,     // its width
-  edits: Size = 100,     // how many edits they make in all
-  loss: Percent = 20,    // the percentage of messages that are lost
-  repeat: Percent = 10,  // the percentage that arrive twice
-  delay: Span = 300ms,   // the longest that a message takes
-  skew: Span = 1h,       // the furthest that a clock is from the true time
-  crashes: Percent = 5,  // the percentage of edits that a crash follows
-  splits: Percent = 5,   // the percentage of edits that a split follows
-  script: Bool = false,  // print the script, and don't play it
+  seed: u64 = 1,            // the same seed gives the same run
+  nodes: NodeCount = 3,     // how many people edit
+  rows: SideLength = 7,     // the height of the grid
+  columns: SideLength = 7,  // its width
+  edits: Size = 100,        // how many edits they make in all
+  loss: Percent = 20,       // the percentage of messages that are lost
+  repeat: Percent = 10,     // the percentage that arrive twice
+  delay: Span = 300ms,      // the longest that a message takes
+  skew: Span = 1h,          // the furthest that a clock is from the true time
+  crashes: Percent = 5,     // the percentage of edits that a crash follows
+  splits: Percent = 5,      // the percentage of edits that a split follows
+  script: Bool = false,     // print the script, and don't play it
 }
 
 pub Settings is cli.Cli

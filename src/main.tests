@@ -153,6 +153,14 @@ test "so is a random run, or its script" with scenarios {
   })
 }
 
+test "random's help gives the limits" with scenarios {
+  (option, limit) = each(("--rows", 1000), ("--columns", 1000), ("--nodes", 100))
+  with_tool(() => {
+    help = run_command("random --help").stdout
+    expect help.lines().any(line => line.contains(option) and line.contains("(at most {limit})"))
+  })
+}
+
 test "the largest grid can be played on the most nodes" with scenarios {
   input = "grid 1000 1000\n{nodes_line(100)}\ntype n100 1000 998 CAT\nwait 1s\n"
   with_tool(() => {

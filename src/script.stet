@@ -5,6 +5,10 @@ import ./grid { Dimensions, Side }
 import ./simulation { Percent, Span, Step }
 import ./stamps { NodeId }
 
+// The largest run that can be played. The nodes' own rules have no limits.
+pub const max_side = 1000
+pub const max_nodes = 100
+
 pub type Command = show | step(Step)
 
 pub data Script {
@@ -31,6 +35,11 @@ pub fn parse(text: Str) -> Script {
   var dimensions: Dimensions? = none, script: Script? = none
   lines = text.lines()
   for index, line in lines {
+    invariant if dimensions is some(known) { known.rows <= max_side and known.columns <= max_side }
+    invariant if script is some(started) {
+      started.dimensions == dimensions and started.names.size <= max_nodes
+    }
+
     {
       words = without_comment(line).words().list()
       if words.is_empty() { continue }
@@ -76,17 +85,34 @@ fn without_comment(line: Str) -> Str {
 }
 
 fn parse_grid(words: [Str]) -> Dimensions {
+  claim if succeeds { result.rows <= max_side and result.columns <= max_side }
+
   ["grid", rows, columns] = words else fail invalid("expected `grid ROWS COLUMNS`")
   Dimensions { rows: parse_side(rows), columns: parse_side(columns) }
 }
 
 fn parse_side(word: Str) -> Side {
-  if word.to_int() is some(number) and Side.of(number) is some(side) { return side }
+  claim succeeds == (word.to_int() is some(number) and 1 <= number <= 1000)
+  claim if succeeds { result == word.to_int() }
+
+  if word.to_int() is some(number) and 1 <= number <= max_side { return number }
+  if is_positive_number(word) {
+    fail invalid("a grid can have at most {max_side} rows and {max_side} columns")
+  }
+
   fail invalid("{word} isn't a number of rows or columns")
 }
 
+// It may have too many digits for an Int.
+fn is_positive_number(word: Str) -> Bool {
+  (word.parse_int() > 0) catch e { e is :too_large and not word.starts_with("-") }
+}
+
 fn parse_nodes(words: [Str]) -> List<Text> {
+  claim if succeeds { result.size <= max_nodes }
+
   ["nodes", _, ..] = words else fail invalid("expected `nodes NAME...`")
+  if words[1..].size > max_nodes { fail invalid("there can be at most {max_nodes} nodes") }
   var names = Set<Text>()
   for name in words[1..] {
     if not names.add(name) { fail invalid("two nodes are named {name}") }

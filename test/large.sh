@@ -10,5 +10,9 @@ converges() {
 converges --rows 21 --columns 21 --nodes 5 --edits 50000
 converges --rows 21 --columns 21 --nodes 50 --edits 500
 converges --rows 1000 --columns 1000 --edits 2000
+converges --rows 1000 --columns 1000 --nodes 100 --edits 20
+# The output ends with a row of 100 grids, with four spaces between them, and then a blank line.
+[ "$(tail -n 2 out | wc -c)" -eq $((100 * 1999 + 99 * 4 + 2)) ] \
+  || { echo "the largest run didn't show every grid"; exit 1; }
 converges --loss 99 --repeat 100 --nodes 8 --edits 500
 converges --delay 1h --skew 10000y --crashes 50 --splits 50 --edits 2000
