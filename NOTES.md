@@ -1,9 +1,7 @@
 # Notes
 
 ## Open questions about the spec
-- **Does a node's disk survive a crash?** The spec doesn't say. Here it does: a crash loses the node's memory, and nothing that it had saved. A node that loses its disk isn't simulated, and wouldn't catch up: its peers have its receipts, so they offer it nothing old until one of them restarts. The alternative is for a node that starts to ask its peers for their grids.
-- **Should an edit from a clock that's far ahead be refused?** Here it never is, since copies have to agree however much the clocks disagree. So a fast clock wins against edits that were made without seeing its own, but never against one that was made after seeing it. Its time also spreads to every node, and stays after the clock is put right. Until the true time gets there, conflicts go by the counter, so two edits beat one that's made an hour later without seeing them. The alternative is to hold back such an edit, and then copies wouldn't agree.
-- **Should retries slow down while a node can't be reached?** Here they don't, so nodes catch up as soon as it's back. But a `wait` simulates every retry: with one of three nodes down and a full 15 by 15 grid to offer, a day takes 7 seconds and 30 days take over 3 minutes. Backing off would make that quick, and make catching up slower after a long outage.
+None.
 
 ## Rules that must always hold
 1. Every grid that I'm shown is symmetric: turn it halfway around, and blocks land on blocks.
@@ -16,6 +14,9 @@
 8. A grid with more than 1000 rows or 1000 columns, or more than 100 nodes, is refused before anything is played or printed. One within those limits is never refused for its size.
 
 ## Other rules
+- A node's disk survives a crash, which loses only its memory. Losing a disk isn't simulated.
+- No edit is refused or held back because its clock is far ahead, since copies have to agree however much the clocks disagree.
+- Retries don't slow down while a node can't be reached. Catching up at once matters more than how quickly a long `wait` is simulated.
 - If two stamps have the same time and counter, the node that's listed later wins.
 - A node that's up accepts any edit, even one that changes nothing that it shows. So typing on a block clears it and its opposite, and clearing a white square beats an earlier block that hasn't arrived yet.
 - Erasing never places or clears a block. On a block, it removes the covered letter.

@@ -40,13 +40,17 @@ a line's first `#` directly follows anything else, as in `CAT#DOG`, the line is 
 
 ## How it works
 - **Order** (src/stamps.stet, src/edits.stet). Each edit is stamped by a hybrid logical clock: a
-  time, a counter and its author.
+  time, a counter and its author. No edit is refused for a clock that's far ahead, so its time spreads
+  to every node and stays after the clock is put right, and until the true time gets there, two edits
+  can beat one that's made an hour later without seeing them.
 - **Merging** (src/grid.stet). A square and its opposite share one record of whether they're blocks,
   which the latest `block`, `clear` or `type` on either of them decides. So a later letter removes
   both blocks, and a later block covers both letters. **A covered letter returns** when its block goes.
 - **Sharing** (src/node.stet). A node saves each edit that's news to it, and offers it to every peer
   until that peer sends a receipt or a later edit replaces it. After a restart, it rebuilds its grid
   and its clock from its journal, and offers the whole grid. Nodes that agree send nothing.
+  Retries don't slow down while a node can't be reached, so a long `wait` is slow to simulate: about
+  10 seconds for each day, with one of three nodes down and a full 15 by 15 grid to offer it.
 - **Faults.** src/cluster.stet has everything that can happen to nodes and messages, and
   src/simulation.stet chooses what happens when.
 
