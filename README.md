@@ -25,7 +25,7 @@ a line's first `#` directly follows anything else, as in `CAT#DOG`, the line is 
 
 | Command | What it does |
 |-|-|
-| `type NODE ROW COLUMN LETTERS` | Types letters from A to Z, going across |
+| `type NODE ROW COLUMN LETTERS [across\|down]` | Types letters from A to Z, going across unless it says `down` |
 | `erase NODE ROW COLUMN` | Removes a letter |
 | `block NODE ROW COLUMN`, `clear NODE ROW COLUMN` | Places or clears a block, and its opposite |
 | `crash NODE`, `restart NODE` | The node loses its memory, and starts again from its disk |

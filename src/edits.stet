@@ -6,6 +6,16 @@ pub data Square { row: Size, column: Size }
 
 Square is Ordered
 
+pub type Direction = across | down
+
+// The square that's this far along a word that begins here.
+pub fn Square.along(self, direction: Direction, offset: Size) -> Square {
+  match direction {
+    :across => Square { row: @row, column: @column + offset }
+    :down => Square { row: @row + offset, column: @column }
+  }
+}
+
 pub type Letter = Char where 'A' <= it <= 'Z'
 
 pub type Action =

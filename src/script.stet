@@ -1,6 +1,6 @@
 // Reads a script, which has one command on each line. README.md lists the commands.
 import time
-import ./edits { Action, Letter, Square }
+import ./edits { Action, Direction, Letter, Square }
 import ./grid { Dimensions, Side }
 import ./simulation { Percent, Span, Step }
 import ./stamps { NodeId }
@@ -124,22 +124,47 @@ fn parse_nodes(words: [Str]) -> List<Text> {
 fn Script.parse_line(self, words: [Str]) -> List<Command> {
   match words {
     ["show"] => [:show]
-    ["type", name, row, column, letters] => @parse_word(@node(name), @square(row, column), letters)
+    ["type", name, row, column, word] =>
+      @parse_typing(@node(name), @square(row, column), :across, word)
+    ["type", name, row, column, word, direction] =>
+      @parse_typing(@node(name), @square(row, column), parse_direction(direction), word)
     else => [:step(@parse_step(words))]
   }
 }
 
-// A word goes across, and each of its letters is a separate edit.
-fn Script.parse_word(self, id: NodeId, first: Square, word: Str) -> List<Command> {
+// Each letter is a separate edit.
+fn Script.parse_typing(
+  self,
+  id: NodeId,
+  first: Square,
+  direction: Direction,
+  word: Str,
+) -> List<Command> {
   var commands = List<Command>()
-  for offset, character in word.upper_ascii().char_list() {
-    letter = Letter.of(character) else fail invalid("{word} isn't made of the letters A to Z")
-    if offset >= @dimensions.columns - first.column { fail invalid("{word} runs off the grid") }
-    square = Square { row: first.row, column: first.column + offset }
-    commands.push(:step(:make_edit(id, square, :write(letter))))
+  for offset, letter in @letters(first, direction, word) {
+    commands.push(:step(:make_edit(id, first.along(direction, offset), :write(letter))))
   }
 
   commands
+}
+
+// The word in capitals. It has to fit on the grid.
+fn Script.letters(self, first: Square, direction: Direction, word: Str) -> List<Letter> {
+  var letters = List<Letter>()
+  for offset, character in word.upper_ascii().char_list() {
+    letter = Letter.of(character) else fail invalid("{word} isn't made of the letters A to Z")
+    if not @dimensions.has(first.along(direction, offset)) {
+      fail invalid("{word} runs off the grid")
+    }
+
+    letters.push(letter)
+  }
+
+  letters
+}
+
+fn parse_direction(word: Str) -> Direction {
+  Direction.from_name(word) else fail invalid("{word} isn't `across` or `down`")
 }
 
 fn Script.parse_step(self, words: [Str]) -> Step {
@@ -165,7 +190,7 @@ fn Script.parse_step(self, words: [Str]) -> Step {
 
 fn usage(command: Str) -> Text {
   match command {
-    "type" => "expected `type NODE ROW COLUMN LETTERS`"
+    "type" => "expected `type NODE ROW COLUMN LETTERS [across|down]`"
     "erase" | "block" | "clear" => "expected `{command} NODE ROW COLUMN`"
     "crash" | "restart" => "expected `{command} NODE`"
     "clock" => "expected `clock NODE OFFSET`"

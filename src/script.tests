@@ -34,39 +34,51 @@ test "a word goes across, and comments and blank lines keep their numbers" {
   ]
 }
 
+test "a word goes down only if another word after it says so" {
+  expect parse(header + "type ann 1 3 Hi down # and not across").commands == [
+    (3, :step(:make_edit(0, Square { row: 0, column: 2 }, :write('H')))),
+    (3, :step(:make_edit(0, Square { row: 1, column: 2 }, :write('I')))),
+  ]
+
+  typing = "grid 4 4\nnodes ann\ntype ann 1 1"
+  expect parse("{typing} down") == parse("{typing} DOWN across")
+}
+
 fn mistake_in(text: Str) -> Text {
   _ = parse(text) catch e { return "{e.line_number}: {e.message}" }
   "none"
 }
 
 test mistake_in {
-  ""                             => "1: a script has to begin with `grid` and `nodes`"
-  "nodes ann"                    => "1: expected `grid ROWS COLUMNS`"
-  "grid 0 3"                     => "1: 0 isn't a number of rows or columns"
-  "grid 2 3\u{a0}# small"        => "1: a comment needs a space before its `#`"
-  "grid 3 -99999999999999999999" => "1: -99999999999999999999 isn't a number of rows or columns"
-  "grid 3 99999999999999999999x" => "1: 99999999999999999999x isn't a number of rows or columns"
-  "grid 3 +1001"                 => "1: a grid can have at most 1000 rows and 1000 columns"
-  "grid 2 3\nnodes"              => "2: expected `nodes NAME...`"
-  "grid 2 3\nnodes a a"          => "2: two nodes are named a"
-  header + "grid 2 3"            => "3: `grid` can only be given once"
-  header + "jump"                => "3: there's no command named jump"
-  header + "block ann 1"         => "3: expected `block NODE ROW COLUMN`"
-  header + "block cy 1 1"        => "3: there's no node named cy"
-  header + "block ann 3 1"       => "3: there's no square at row 3, column 1"
-  header + "block ann 1 0"       => "3: there's no square at row 1, column 0"
-  header + "block ann 1 4"       => "3: there's no square at row 1, column 4"
-  header + "type ann 1 2 cat"    => "3: cat runs off the grid"
-  header + "type ann 1 1 né"     => "3: né isn't made of the letters A to Z"
-  header + "loss 101%"           => "3: 101% isn't a whole percentage from 0 to 100"
-  header + "seed -1"             => "3: -1 isn't a number from 0 to 2^64 - 1"
-  header + "wait -1s"            => "3: -1s is negative"
-  header + "wait soon"           => "3: soon isn't a length of time, such as 250ms or 2h"
+  ""                              => "1: a script has to begin with `grid` and `nodes`"
+  "nodes ann"                     => "1: expected `grid ROWS COLUMNS`"
+  "grid 0 3"                      => "1: 0 isn't a number of rows or columns"
+  "grid 2 3\u{a0}# small"         => "1: a comment needs a space before its `#`"
+  "grid 3 -99999999999999999999"  => "1: -99999999999999999999 isn't a number of rows or columns"
+  "grid 3 99999999999999999999x"  => "1: 99999999999999999999x isn't a number of rows or columns"
+  "grid 3 +1001"                  => "1: a grid can have at most 1000 rows and 1000 columns"
+  "grid 2 3\nnodes"               => "2: expected `nodes NAME...`"
+  "grid 2 3\nnodes a a"           => "2: two nodes are named a"
+  header + "grid 2 3"             => "3: `grid` can only be given once"
+  header + "jump"                 => "3: there's no command named jump"
+  header + "block ann 1"          => "3: expected `block NODE ROW COLUMN`"
+  header + "block cy 1 1"         => "3: there's no node named cy"
+  header + "block ann 3 1"        => "3: there's no square at row 3, column 1"
+  header + "block ann 1 0"        => "3: there's no square at row 1, column 0"
+  header + "block ann 1 4"        => "3: there's no square at row 1, column 4"
+  header + "type ann 1 2 cat"     => "3: cat runs off the grid"
+  header + "type ann 1 1 né"      => "3: né isn't made of the letters A to Z"
+  header + "type ann 2 1 at down" => "3: at runs off the grid"
+  header + "type ann 1 1 at up"   => "3: up isn't `across` or `down`"
+  header + "loss 101%"            => "3: 101% isn't a whole percentage from 0 to 100"
+  header + "seed -1"              => "3: -1 isn't a number from 0 to 2^64 - 1"
+  header + "wait -1s"             => "3: -1s is negative"
+  header + "wait soon"            => "3: soon isn't a length of time, such as 250ms or 2h"
 }
 
 test "a command with the wrong number of words says what it expects" {
   command = each("type", "erase", "crash", "clock", "seed", "loss", "wait", "heal", "show")
-  message = mistake_in("{header}{command} 1 2 3 4 5")
+  message = mistake_in("{header}{command} 1 2 3 4 5 6")
   expect message.starts_with("3: expected") and message.contains("`{command}")
   expect mistake_in("{header}split") == "3: expected `split NODE...`"
 }
@@ -77,6 +89,7 @@ const every_command = """
   nodes ann bob
 
    type ann 1 1 cat
+  type bob 1 2 at down
   erase\tann 1 2
   block ann 1 2
   clear ann\u{c}1\r2
