@@ -37,6 +37,7 @@ a line's first `#` directly follows anything else, as in `CAT#DOG`, the line is 
 | `wait TIME` | Lets time pass |
 | `settle` | Heals, restarts what's down, and waits until the nodes have nothing more to say |
 | `show` | Prints every node's grid, with `#` for a block and `.` for an empty square |
+| `entries NODE` | Prints that node's numbered entries |
 
 ## How it works
 - **Order** (src/stamps.stet, src/edits.stet). Each edit is stamped by a hybrid logical clock: a

@@ -117,11 +117,12 @@ fn keep_later(edit winners: Map<Position, Edit>, key: Position, change: Edit) ->
   true
 }
 
-pub fn Grid.content(self, square: Square) -> Content {
-  if @blocks.get(@dimensions.pair(square)) is some(winner) and winner.action is :block {
-    return :black
-  }
+pub fn Grid.is_black(self, square: Square) -> Bool {
+  @blocks.get(@dimensions.pair(square)) is some(winner) and winner.action is :block
+}
 
+pub fn Grid.content(self, square: Square) -> Content {
+  if @is_black(square) { return :black }
   if @letters.get(position(square)) is some(winner) and winner.action is :write(letter) {
     return :letter(letter)
   }
@@ -196,7 +197,7 @@ fn line_of(contents: [Content]) -> Text {
   line
 }
 
-fn Content.symbol(self) -> Ascii {
+pub fn Content.symbol(self) -> Ascii {
   match self {
     :black => '#'
     :empty => '.'

@@ -170,7 +170,7 @@ test "the largest grid can be played on the most nodes" with scenarios {
 
 test "typing off the bottom is refused before anything is played" with scenarios {
   with_tool(() => {
-    expect run_command("play -", input: "grid 3 5\nnodes ann\nshow\ntype ann 2 1 CAT down\n")
+    expect run_command("play -", input: "grid 3 5\nnodes ann\nentries ann\ntype ann 2 1 CAT down\n")
       == CommandResult { exit_code: 1, stderr: "crossword: line 4: CAT runs off the grid\n" }
   })
 }

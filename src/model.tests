@@ -27,6 +27,40 @@ pub fn expected_lines(rows: Int, columns: Int, history: [Edit]) -> List<Text> {
   symbols.map(line => line.join(" "))
 }
 
+// The runs of two or more squares between a line's blocks, each with where it starts.
+fn runs(line: Str) -> List<(Int, Text)> {
+  var found = List<(Int, Text)>(), start = 0
+  for run in line.split('#') {
+    if run.size >= 2 { found.push((start, run)) }
+    start += run.size + 1
+  }
+
+  found
+}
+
+// The lines that `entries` prints below its heading.
+pub fn expected_list(rows: Int, columns: Int, history: [Edit]) -> List<Text> {
+  lines = expected_lines(rows, columns, history).map(line => line.replace(" ", ""))
+  var entries = List<(Text, Int, Int, Text)>()
+  for row, line in lines {
+    for (column, word) in runs(line) { entries.push(("across", row, column, word)) }
+  }
+
+  for column in 0..columns {
+    downward = lines.map(line => "{Char(line[column])}").join("")
+    for (row, word) in runs(downward) { entries.push(("down", row, column, word)) }
+  }
+
+  starts = Set.of(entries.map(((_, row, column, _)) => (row, column)))
+  var list = List<Text>()
+  for (direction, row, column, word) in entries.sorted() {
+    number = starts.count(start => start <= (row, column))
+    list.push("{number} {direction} at {row + 1},{column + 1} {word}")
+  }
+
+  list + ["Clued: 0 of {entries.size}."]
+}
+
 // The time and the counter of a new edit, from its author's clock and all the edits that it has
 // seen.
 pub fn expected_stamp(clock: Moment, seen: [Edit]) -> (Moment, Int) {

@@ -1,7 +1,9 @@
 // Plays a script on a simulation, and puts what happens into words.
 import time
 import ./display { Display, printable }
-import ./edits { Edit }
+import ./edits { Edit, Square }
+import ./entries { list_entries }
+import ./grid { Grid }
 import ./node { Message }
 import ./script { Mistake, Script }
 import ./simulation { Event, Refusal, Simulation }
@@ -11,27 +13,41 @@ pub fn play<E>(script: Script, is_traced: Bool, print: fn(Str) fails E) {
   names = script.names.map(name => printable(name))
   var simulation = Simulation(names.size, script.dimensions)
   for (line_number, command) in script.commands {
-    match command {
-      :show => print(grids(simulation, names))
-      :step(step) => {
-        simulation.run(step, (state, event) => if is_traced {
-          print("{since_start(state.now).pad_start(9)}  {describe(event, names)}\n")
-        }) catch Refusal(refusal) {
-          fail Mistake { line_number, message: refusal.message }
-        }
+    {
+      match command {
+        :show => print(grids(simulation, names))
+        :entries(id) => print(entry_list(simulation.grid(id), names[id], simulation.now))
+        :step(step) => {
+          simulation.run(step, (state, event) => if is_traced {
+            print("{since_start(state.now).pad_start(9)}  {describe(event, names)}\n")
+          })
 
-        if step is :settle { print(verdict(simulation)) }
+          if step is :settle { print(verdict(simulation)) }
+        }
       }
+    } catch Refusal(refusal) {
+      fail Mistake { line_number, message: refusal.message }
     }
   }
 }
 
 fn since_start(moment: Moment) -> Text { time.format_duration(moment - Moment.epoch()) }
+fn place(square: Square) -> Text { "{square.row + 1},{square.column + 1}" }
 
 // Every node's grid, side by side.
 fn grids(simulation: Simulation, names: [Text]) -> Text {
   shown = Display(simulation.cluster, names)
   "At {since_start(simulation.now)}:\n{shown.heading}\n{shown.rows.join("\n")}\n\n"
+}
+
+fn entry_list(grid: Grid, name: Str, now: Moment) -> Text {
+  entries = list_entries(grid)
+  var text = "Entries on {name} at {since_start(now)}:\n"
+  for entry in entries {
+    text.add("{entry.number} {entry.direction.name} at {place(entry.first)} {entry.word}\n")
+  }
+
+  text + "Clued: 0 of {entries.size}.\n\n"
 }
 
 fn verdict(simulation: Simulation) -> Text {
@@ -81,8 +97,7 @@ fn describe_edit(change: Edit, names: [Text]) -> Text {
   }
 
   (square, stamp) = (change.square, change.stamp)
-  place = "{square.row + 1},{square.column + 1}"
-  "{names[stamp.author]} {deed} {place}, stamped {since_start(stamp.time)}+{stamp.counter}"
+  "{names[stamp.author]} {deed} {place(square)}, stamped {since_start(stamp.time)}+{stamp.counter}"
 }
 
 fn describe_message(message: Message, names: [Text]) -> Text {

@@ -94,3 +94,42 @@ test "what's shown is a library's table of the model's grids" (
   lines = laid_out.trim_suffix("\n").split('\n').map(line => "{line.trim_end()}\n")
   expect grids(simulation, people.map(person => person.name)) == "At 0s:\n{lines.join("")}\n"
 }
+
+test "a square that begins two entries has one number, and a lone square is no entry" {
+  expect played("grid 3 3\nnodes ann\nblock ann 1 2\ntype ann 1 1 cat down\nwait 4s\nentries ann")
+    == """
+      Entries on ann at 4s:
+      3 across at 2,1 A..
+      1 down at 1,1 CAT
+      2 down at 1,3 ...
+      Clued: 0 of 3.
+
+
+      """
+  expect played("grid 2 2\nnodes ann\nentries ann").lines()[1..5]
+    == ["1 across at 1,1 ..", "3 across at 2,1 ..", "1 down at 1,1 ..", "2 down at 1,2 .."]
+  expect played("grid 1 1\nnodes \u{1b}\nentries \u{1b}")
+    == "Entries on \u{fffd} at 0s:\nClued: 0 of 0.\n\n"
+}
+
+test "a node that's down has no list" {
+  expect played("grid 1 2\nnodes ann\ncrash ann\nentries ann") fails Mistake {
+    line_number: 4,
+    message: "that node is down",
+  }
+}
+
+test "after any edit, a node lists the model's entries" (
+  rows: Short,
+  columns: Short,
+  moves: List<(u8, u8, Action)>,
+) {
+  var simulation = Simulation(1, Dimensions { rows, columns })
+  for (row, column, action) in moves {
+    square = Square { row: Int(row) % rows, column: Int(column) % columns }
+    simulation.run(:make_edit(0, square, action), (_, _) => {})
+    expected = model.expected_list(rows, columns, simulation.cluster.history)
+    expect entry_list(simulation.grid(0), "ann", simulation.now)
+      == "Entries on ann at 0s:\n{expected.join("\n")}\n\n"
+  }
+}

@@ -9,7 +9,7 @@ import ./stamps { NodeId }
 pub const max_side = 1000
 pub const max_nodes = 100
 
-pub type Command = show | step(Step)
+pub type Command = show | entries(NodeId) | step(Step)
 
 pub data Script {
   dimensions: Dimensions,
@@ -124,6 +124,7 @@ fn parse_nodes(words: [Str]) -> List<Text> {
 fn Script.parse_line(self, words: [Str]) -> List<Command> {
   match words {
     ["show"] => [:show]
+    ["entries", name] => [:entries(@node(name))]
     ["type", name, row, column, word] =>
       @parse_typing(@node(name), @square(row, column), :across, word)
     ["type", name, row, column, word, direction] =>
@@ -192,7 +193,7 @@ fn usage(command: Str) -> Text {
   match command {
     "type" => "expected `type NODE ROW COLUMN LETTERS [across|down]`"
     "erase" | "block" | "clear" => "expected `{command} NODE ROW COLUMN`"
-    "crash" | "restart" => "expected `{command} NODE`"
+    "crash" | "restart" | "entries" => "expected `{command} NODE`"
     "clock" => "expected `clock NODE OFFSET`"
     "split" => "expected `split NODE...`"
     "seed" => "expected `seed NUMBER`"

@@ -63,6 +63,7 @@ test mistake_in {
   header + "jump"                 => "3: there's no command named jump"
   header + "block ann 1"          => "3: expected `block NODE ROW COLUMN`"
   header + "block cy 1 1"         => "3: there's no node named cy"
+  header + "entries cy"           => "3: there's no node named cy"
   header + "block ann 3 1"        => "3: there's no square at row 3, column 1"
   header + "block ann 1 0"        => "3: there's no square at row 1, column 0"
   header + "block ann 1 4"        => "3: there's no square at row 1, column 4"
@@ -77,7 +78,8 @@ test mistake_in {
 }
 
 test "a command with the wrong number of words says what it expects" {
-  command = each("type", "erase", "crash", "clock", "seed", "loss", "wait", "heal", "show")
+  command =
+    each("type", "erase", "crash", "clock", "seed", "loss", "wait", "heal", "show", "entries")
   message = mistake_in("{header}{command} 1 2 3 4 5 6")
   expect message.starts_with("3: expected") and message.contains("`{command}")
   expect mistake_in("{header}split") == "3: expected `split NODE...`"
@@ -105,6 +107,7 @@ const every_command = """
   wait 1s
   settle
   show
+  entries ann
   """
 
 fn with_line(index: Size, line: Str) -> Text {

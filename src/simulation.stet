@@ -3,7 +3,7 @@
 import random
 import ./cluster { Cluster, MessageId }
 import ./edits { Action, Edit, Square }
-import ./grid { Dimensions }
+import ./grid { Dimensions, Grid }
 import ./node { Message }
 import ./stamps { NodeId }
 
@@ -85,6 +85,12 @@ pub fn Simulation.run<E>(edit self, step: Step, watch: fn(Simulation, Event) fai
 }
 
 pub fn Simulation.is_up(self, id: NodeId) -> Bool { @cluster.machines[id].is_up }
+
+// What the person at this node sees.
+pub fn Simulation.grid(self, id: NodeId) -> read Grid {
+  if not @is_up(id) { fail Refusal.node_is_down }
+  @cluster.machines[id].node.grid
+}
 
 fn Simulation.make_edit<E>(
   edit self,
