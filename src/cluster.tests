@@ -101,6 +101,9 @@ test "whatever happens, grids stay symmetric, and one good round makes them agre
 
   cluster.run_round()
   for id in 0..3 { expect cluster.lines(id) == expected }
+  for machine in cluster.machines {
+    expect machine.node.grid.all_clues() == model.expected_clues(cluster.history)
+  }
 
   // The second round collects the last receipts, and then stale messages change nothing.
   cluster.run_round()

@@ -1,11 +1,12 @@
 // One copy of the crossword, and the rule for merging an edit into it.
 //
 // A square and its opposite share one record of whether they're blocks, so no merge can tell them
-// apart. Letters have a record for each square, which a block hides but doesn't change. Each record
-// keeps the latest edit that has a say in it.
+// apart. Letters have a record for each square, which a block hides but doesn't change. Clues have
+// a record for each answer, whether or not that's on the grid. Each record keeps the latest edit
+// that has a say in it.
 part proofs/grid
 
-import ./edits { Edit, Letter, Square }
+import ./edits { Answer, Edit, Letter, Square }
 
 pub type Side = Int where 1 <= it <= 1 << 56  // a Size, but not 0
 pub data Dimensions { rows: Side, columns: Side }
@@ -28,10 +29,11 @@ pub type Content = black | empty | letter(Letter)
 
 pub type Grid {
   pub readonly dimensions: Dimensions,
-  blocks: Map<Position, Edit>,   // by pair
+  blocks: Map<Position, Edit>,  // by pair
   letters: Map<Position, Edit>,  // by square
+  clues: Map<Answer, Edit>,  // with removals too, since they beat earlier clues that arrive late
 }
-  // An edit is only kept in its own records, and it has had its say in both of them.
+  // An edit is only kept in its own records, and it has had its say in all of them.
   claim every pair, winner in @blocks {
     winner.action.sets_block()
       and pair == @dimensions.pair(winner.square)
@@ -45,20 +47,23 @@ pub type Grid {
         or is_up_to(@blocks, @dimensions.pair(winner.square), winner))
   }
 
+  claim every answer, winner in @clues { winner.answer() == answer }
+
 pub fn Grid.new(dimensions: Dimensions) -> Grid {
   claim result.dimensions == dimensions
   claim every change: Edit { not result.holds(change) }
 
-  Grid { dimensions, blocks: Map(), letters: Map() }
+  Grid { dimensions, blocks: Map(), letters: Map(), clues: Map() }
 }
 
 // Whether the edit is the current winner of any record.
 pub fn Grid.holds(self, change: Edit) -> Bool {
   @blocks.get(@dimensions.pair(change.square)) == change
     or @letters.get(position(change.square)) == change
+    or (change.answer() is some(answer) and @clues.get(answer) == change)
 }
 
-spec fn is_up_to(winners: Map<Position, Edit>, key: Position, change: Edit) -> Bool {
+spec fn is_up_to<K: Key>(winners: Map<K, Edit>, key: K, change: Edit) -> Bool {
   winners.get(key) is some(winner) and not change.is_after(winner)
 }
 
@@ -66,6 +71,7 @@ spec fn is_up_to(winners: Map<Position, Edit>, key: Position, change: Edit) -> B
 pub spec fn Grid.covers(self, change: Edit) -> Bool {
   (not change.action.sets_block() or is_up_to(@blocks, @dimensions.pair(change.square), change))
     and (not change.action.sets_letter() or is_up_to(@letters, position(change.square), change))
+    and (change.answer() is not some(answer) or is_up_to(@clues, answer, change))
 }
 
 // Whether this copy has taken in all of these edits, and no others.
@@ -92,6 +98,8 @@ pub fn Grid.merge(edit self, change: Edit) -> Bool {
     if (old self).holds(other) { @holds(other) or (result and change.is_after(other)) }
   }
 
+  if change.answer() is some(answer) { return keep_later(edit @clues, answer, change) }
+
   pair = @dimensions.pair(change.square)
   won_block = change.action.sets_block() and keep_later(edit @blocks, pair, change)
   won_letter =
@@ -99,14 +107,14 @@ pub fn Grid.merge(edit self, change: Edit) -> Bool {
   won_block or won_letter
 }
 
-fn keep_later(edit winners: Map<Position, Edit>, key: Position, change: Edit) -> Bool {
+fn keep_later<K: Key + Copy + Owned>(edit winners: Map<K, Edit>, key: K, change: Edit) -> Bool {
   claim result == not is_up_to(old winners, key, change)
   claim winners.get(key) == if result { change } else { (old winners).get(key) }
-  claim every other: Position {
+  claim every other: K {
     other == key or winners.get(other) == (old winners).get(other)
   }
 
-  claim every place: Position {
+  claim every place: K {
     every other: Edit {
       if is_up_to(old winners, place, other) { is_up_to(winners, place, other) }
     }
@@ -128,6 +136,21 @@ pub fn Grid.content(self, square: Square) -> Content {
   }
 
   :empty
+}
+
+// The answer's clue, whether it's shown or set aside.
+pub fn Grid.clue(self, answer: Answer) -> Text? {
+  winner = try @clues.get(answer)
+  winner.clue()
+}
+
+pub fn Grid.all_clues(self) -> Map<Answer, Text> {
+  var texts = Map<Answer, Text>()
+  for answer, winner in @clues {
+    if winner.clue() is some(text) { texts[answer] = text }
+  }
+
+  texts
 }
 
 // What the node shows, row by row.

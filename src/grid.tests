@@ -1,5 +1,5 @@
 import random
-import ./edits { Action }
+import ./edits { Action, ClueChange, Direction }
 import ./model
 import ./stamps { NodeId, Stamp }
 
@@ -13,7 +13,7 @@ fn merged(changes: [Edit]) -> Text {
   var forward = Grid(Dimensions { rows: 3, columns: 3 }), backward = copy forward
   for change in changes { _ = forward.merge(change) }
   for change in reverse changes { _ = backward.merge(change) }
-  expect forward.lines() == backward.lines()
+  expect forward.lines() == backward.lines() and forward.all_clues() == backward.all_clues()
   forward.lines().join("/")
 }
 
@@ -48,6 +48,31 @@ test "erasing a letter neither clears a block nor brings back one that the lette
     == ". . ./. . ./. . ."
 }
 
+fn set_clue(word: Str, text: Text?, direction: Direction = :across) -> Action {
+  :set_clue(Frozen.of(ClueChange { direction, word, text }))
+}
+
+test "a clue or its removal changes no letter or block, even if it uses a stamp twice" {
+  squares: List<Edit> = [at(1, 0, 0, :block), at(2, 0, 1, :write('A'))]
+  column = each(0, 1)
+  clues = [set_clue("OX", "Beast"), set_clue("OX", "Steer"), set_clue("OX", none)]
+  expect merged(squares + clues.map(clue => at(3, 0, column, clue))) == "# A ./. . ./. . #"
+}
+
+test "the latest clue wins for each square, direction and word, even over a removal" {
+  var grid = Grid(Dimensions { rows: 3, columns: 3 })
+  ox = Answer { first: Square { row: 0, column: 0 }, direction: :across, word: "OX" }
+  expect grid.merge(at(5, 0, 0, set_clue("OX", none)))
+  expect not grid.merge(at(1, 0, 0, set_clue("OX", "Too late")))
+  expect grid.merge(at(2, 0, 1, set_clue("OX", "Another square")))
+  expect grid.merge(at(3, 0, 0, set_clue("OX", "Another direction", :down)))
+  expect grid.merge(at(4, 0, 0, set_clue("AX", "Another word")))
+  expect grid.clue(ox) is none and grid.all_clues().size == 3
+
+  expect grid.merge(at(6, 0, 0, set_clue("OX", "Steer")))
+  expect grid.clue(ox) == "Steer" and grid.all_clues().size == 4
+}
+
 type Short = Int where 1 <= it <= 4
 
 test "in any order, with repeats, a grid shows what the model does" (
@@ -69,6 +94,7 @@ test "in any order, with repeats, a grid shows what the model does" (
     _ = grid.merge(change)
     seen.push_unique(change)
     expect grid.lines() == model.expected_lines(rows, columns, seen)
+    expect grid.all_clues() == model.expected_clues(seen)
     expect model.is_symmetric(grid.lines())
   }
 }

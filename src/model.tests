@@ -1,12 +1,13 @@
 // What the rules say a grid should show, worked out slowly from a whole history of edits. It calls
 // none of the program's functions.
-import ./edits { Edit }
+import ./edits { Answer, Edit }
 
 // Expects the stamps to be different. Returns lines in the same form as `Grid.lines`.
 pub fn expected_lines(rows: Int, columns: Int, history: [Edit]) -> List<Text> {
   var symbols = List.filled(rows, List.filled(columns, Text(".")))
   var is_black = List.filled(rows, List.filled(columns, false))
   for change in history.sorted_by(each_one => each_one.stamp) {
+    if change.action is :set_clue(_) { continue }
     (row, column) = (change.square.row, change.square.column)
     if change.action is :write(letter) { symbols[row][column] = "{letter}" }
     if change.action is :erase {
@@ -25,6 +26,18 @@ pub fn expected_lines(rows: Int, columns: Int, history: [Edit]) -> List<Text> {
   }
 
   symbols.map(line => line.join(" "))
+}
+
+// Every clue, whether it's shown or set aside. Expects the stamps to be different.
+pub fn expected_clues(history: [Edit]) -> Map<Answer, Text> {
+  var clues = Map<Answer, Text>()
+  for change in history.sorted_by(each_one => each_one.stamp) {
+    :set_clue(clue) = change.action else continue
+    answer = Answer { first: change.square, direction: clue.direction, word: clue.word }
+    if clue.text is some(text) { clues[answer] = text } else { clues.swap_remove(answer) }
+  }
+
+  clues
 }
 
 // The runs of two or more squares between a line's blocks, each with where it starts.

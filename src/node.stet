@@ -4,7 +4,7 @@
 // A node offers every edit that's news to it, its own or anyone's, to each of its peers, and keeps
 // offering it until that peer sends a receipt or a later edit replaces it. So an edit gets around a
 // broken link, and outlives its author's crash, and nodes that agree send nothing.
-import ./edits { Action, Edit, Square }
+import ./edits { Action, Answer, Edit, Square }
 import ./grid { Dimensions, Grid }
 import ./stamps { NodeId, Stamp, next_stamp }
 
@@ -136,6 +136,8 @@ pub fn Node.make_edit(edit self, square: Square, action: Action, now: Moment) ->
     :erase => @grid.content(square) is not :letter(_)
     :block => @grid.content(square) is :black
     :clear => @grid.content(square) is not :black
+    :set_clue(clue) =>
+      @grid.clue(Answer { first: square, direction: clue.direction, word: clue.word }) == clue.text
   }
 
   claim @extends(old self, result.save)

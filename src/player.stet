@@ -52,9 +52,11 @@ fn entry_list(grid: Grid, name: Str, now: Moment) -> Text {
 
 fn verdict(simulation: Simulation) -> Text {
   machines = simulation.cluster.machines
-  first = machines[0].node.grid.picture()
+  first = machines[0].node.grid
+  (picture, clues) = (first.picture(), first.all_clues())
   if not simulation.cluster.is_quiet()
-      or machines.any(machine => machine.node.grid.picture() != first) {
+      or machines.any(machine => machine.node.grid.picture() != picture)
+      or machines.any(machine => machine.node.grid.all_clues() != clues) {
     panic("the nodes settled without agreeing")
   }
 
@@ -94,6 +96,10 @@ fn describe_edit(change: Edit, names: [Text]) -> Text {
     :erase => "erases"
     :block => "blocks"
     :clear => "clears"
+    :set_clue(clue) => {
+      verb = if clue.text is none { "unclues" } else { "clues" }
+      "{verb} {clue.word} {clue.direction.name} at"
+    }
   }
 
   (square, stamp) = (change.square, change.stamp)
