@@ -249,8 +249,8 @@ pub fn Node.offer_again(edit self) -> List<Message> {
 
     invariant every offer in offers { offer.to < peer and @is_full_offer(offer) }
 
-    changes = @unconfirmed[peer].keys().filter(change => @grid.holds(change))
-    @unconfirmed[peer] = Set.of(changes)
+    @unconfirmed[peer].retain(change => @grid.holds(change))
+    changes = @unconfirmed[peer].keys()
     if not changes.is_empty() {
       offers.push(Message { from: @id, to: peer, kind: :offer, edits: changes })
     }
