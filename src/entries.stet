@@ -1,13 +1,12 @@
-// A grid's entries and their numbers. They're worked out from the squares whenever they're needed,
-// so nodes have no numbers to store or to agree on.
-import ./edits { Direction, Square }
+// A grid's entries, their numbers, and which clues they show. All of it is worked out from the
+// squares whenever it's needed, so a change in the grid never has to move or remove a clue.
+import ./edits { Answer, Direction, Square }
 import ./grid { Grid }
 
 pub data Entry {
   number: Int,
-  first: Square,
-  direction: Direction,
-  word: Text,  // with a . for each empty square
+  answer: Answer,  // its word has a . for each empty square
+  clue: Text?,
 }
 
 // There are no white squares beyond the edges.
@@ -43,14 +42,16 @@ fn numbered_squares(grid: Grid) -> List<Square> {
   squares
 }
 
-// What the squares hold, from this one to the next block or edge.
-fn word_from(grid: Grid, first: Square, direction: Direction) -> Text {
+// What the entry that begins here spells, if there is one.
+fn answer_at(grid: Grid, first: Square, direction: Direction) -> Answer? {
+  if not begins_entry(grid, first, direction) { return none }
+
   var word = ""
   while is_white(grid, first.along(direction, word.size)) {
     word.push(grid.content(first.along(direction, word.size)).symbol())
   }
 
-  word
+  Answer { first, direction, word }
 }
 
 // Across and then down, each by number.
@@ -59,12 +60,22 @@ pub fn list_entries(grid: Grid) -> List<Entry> {
   var entries = List<Entry>()
   for direction in Direction.all {
     for index, first in squares {
-      if begins_entry(grid, first, direction) {
-        word = word_from(grid, first, direction)
-        entries.push(Entry { number: index + 1, first, direction, word })
+      if answer_at(grid, first, direction) is some(answer) {
+        entries.push(Entry { number: index + 1, clue: grid.clue(answer), answer })
       }
     }
   }
 
   entries
+}
+
+// The clues whose answers aren't on the grid, by square, then direction, then word.
+pub fn list_set_aside(grid: Grid) -> List<(Answer, Text)> {
+  var clues = List<(Answer, Text)>()
+  for answer, text in grid.all_clues() {
+    if answer_at(grid, answer.first, answer.direction) != answer { clues.push((answer, text)) }
+  }
+
+  clues.sort_by(((answer, _)) => (answer.first, Int(answer.direction), answer.word[..]))
+  clues
 }

@@ -1,5 +1,6 @@
 // What the rules say a grid should show, worked out slowly from a whole history of edits. It calls
 // none of the program's functions.
+import unicode
 import ./edits { Answer, Edit }
 
 // Expects the stamps to be different. Returns lines in the same form as `Grid.lines`.
@@ -65,13 +66,31 @@ pub fn expected_list(rows: Int, columns: Int, history: [Edit]) -> List<Text> {
   }
 
   starts = Set.of(entries.map(((_, row, column, _)) => (row, column)))
-  var list = List<Text>()
-  for (direction, row, column, word) in entries.sorted() {
-    number = starts.count(start => start <= (row, column))
-    list.push("{number} {direction} at {row + 1},{column + 1} {word}")
+  var clues = Map<(Int, Int, Text, Text), Text>()
+  for answer, text in expected_clues(history) {
+    clues[(answer.first.row, answer.first.column, "{answer.direction}", answer.word)] =
+      unicode.format_table([[text]], []).trim_suffix("\n")
   }
 
-  list + ["Clued: 0 of {entries.size}."]
+  var list = List<Text>(), clued = 0
+  for (direction, row, column, word) in entries.sorted() {
+    number = starts.count(start => start <= (row, column))
+    var line = "{number} {direction} at {row + 1},{column + 1} {word}"
+    if clues.swap_remove((row, column, direction, word)) is some(text) {
+      line.add(": {text}")
+      clued += 1
+    }
+
+    list.push(line)
+  }
+
+  for key in clues.keys().sorted() {
+    (row, column, direction, word) = key
+    text = clues.get(key) else panic("it's one of the keys")
+    list.push("Set aside: {direction} at {row + 1},{column + 1} {word}: {text}")
+  }
+
+  list + ["Clued: {clued} of {entries.size}."]
 }
 
 // The time and the counter of a new edit, from its author's clock and all the edits that it has

@@ -1,8 +1,8 @@
 // Plays a script on a simulation, and puts what happens into words.
 import time
 import ./display { Display, printable }
-import ./edits { Edit, Square }
-import ./entries { list_entries }
+import ./edits { Answer, Edit, Square }
+import ./entries { list_entries, list_set_aside }
 import ./grid { Grid }
 import ./node { Message }
 import ./script { Mistake, Script }
@@ -44,10 +44,20 @@ fn entry_list(grid: Grid, name: Str, now: Moment) -> Text {
   entries = list_entries(grid)
   var text = "Entries on {name} at {since_start(now)}:\n"
   for entry in entries {
-    text.add("{entry.number} {entry.direction.name} at {place(entry.first)} {entry.word}\n")
+    text.add("{entry.number} {describe_answer(entry.answer, entry.clue)}\n")
   }
 
-  text + "Clued: 0 of {entries.size}.\n\n"
+  for (answer, clue) in list_set_aside(grid) {
+    text.add("Set aside: {describe_answer(answer, clue)}\n")
+  }
+
+  text.add("Clued: {entries.count(entry => entry.clue is not none)} of {entries.size}.\n\n")
+  text
+}
+
+fn describe_answer(answer: Answer, clue: Str?) -> Text {
+  heading = "{answer.direction.name} at {place(answer.first)} {answer.word}"
+  if clue is some(text) { "{heading}: {printable(text)}" } else { heading }
 }
 
 fn verdict(simulation: Simulation) -> Text {

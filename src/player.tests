@@ -1,5 +1,5 @@
 import unicode
-import ./edits { Action, Square }
+import ./edits { Action, ClueChange, Direction, Square }
 import ./grid { Dimensions }
 import ./model
 import ./script
@@ -132,4 +132,31 @@ test "after any edit, a node lists the model's entries" (
     expect entry_list(simulation.grid(0), "ann", simulation.now)
       == "Entries on ann at 0s:\n{expected.join("\n")}\n\n"
   }
+}
+
+// Each word has a different clue for every square and direction, so a misplaced one would show.
+test "whatever the top row holds, each clue is beside its own word or else set aside, in order" {
+  var simulation = Simulation(1, Dimensions { rows: 2, columns: 3 })
+  for at in reverse 0..6 {
+    square = Square { row: at / 3, column: at % 3 }
+    for direction in reverse Direction.all {
+      for word in ["BA", "AB", "BB", "AA", "ABA", "AAA"] {
+        clue = ClueChange { direction, word, text: "For {word} {direction} from {at}" }
+        simulation.run(:make_edit(0, square, :set_clue(Frozen.of(clue))), (_, _) => {})
+      }
+    }
+
+    action: Action = if at < 3 {
+      each(Action.write('A'), :write('B'), :erase, :block)
+    } else {
+      :write('A')
+    }
+
+    simulation.run(:make_edit(0, square, action), (_, _) => {})
+  }
+
+  expected = model.expected_list(2, 3, simulation.cluster.history)
+  listed = entry_list(simulation.grid(0), "ann", simulation.now)
+  expect listed == "Entries on ann at 0s:\n{expected.join("\n")}\n\n"
+  expect listed.count(": For ") == 6 * 2 * 6
 }
