@@ -21,13 +21,15 @@ A script has a command on each line. It begins with `grid ROWS COLUMNS` and `nod
 and columns count from 1. Time passes only in `wait` and `settle`.
 
 A `#` at the start of a line or after white space starts a comment, which may have more of them. If
-a line's first `#` directly follows anything else, as in `CAT#DOG`, the line is a mistake.
+a line's first `#` directly follows anything else, as in `CAT#DOG`, the line is a mistake. But a
+`clue` line has no comment: its TEXT is all the rest, with each run of white space made one space.
 
 | Command | What it does |
 |-|-|
 | `type NODE ROW COLUMN LETTERS [across\|down]` | Types letters from A to Z, going across unless it says `down` |
 | `erase NODE ROW COLUMN` | Removes a letter |
 | `block NODE ROW COLUMN`, `clear NODE ROW COLUMN` | Places or clears a block, and its opposite |
+| `clue NODE NUMBER across\|down TEXT` | Clues the entry that has that number on that node now. It has to be filled in |
 | `crash NODE`, `restart NODE` | The node loses its memory, and starts again from its disk |
 | `clock NODE OFFSET` | Sets its clock that far from the true time, as in `-2h` or `30y` |
 | `split NODE...`, `heal` | Cuts these nodes off from the rest, or ends the split |
@@ -37,7 +39,7 @@ a line's first `#` directly follows anything else, as in `CAT#DOG`, the line is 
 | `wait TIME` | Lets time pass |
 | `settle` | Heals, restarts what's down, and waits until the nodes have nothing more to say |
 | `show` | Prints every node's grid, with `#` for a block and `.` for an empty square |
-| `entries NODE` | Prints that node's numbered entries |
+| `entries NODE` | Prints that node's numbered entries and their clues, and then the clues that are set aside |
 
 ## How it works
 - **Order** (src/stamps.stet, src/edits.stet). Each edit is stamped by a hybrid logical clock: a

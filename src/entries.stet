@@ -3,8 +3,10 @@
 import ./edits { Answer, Direction, Square }
 import ./grid { Grid }
 
+pub type EntryNumber = Int where it >= 1
+
 pub data Entry {
-  number: Int,
+  number: EntryNumber,
   answer: Answer,  // its word has a . for each empty square
   clue: Text?,
 }
@@ -27,11 +29,12 @@ fn begins_entry(grid: Grid, square: Square, direction: Direction) -> Bool {
     and is_white(grid, square.along(direction, 1))
 }
 
-// The squares that are numbered 1, 2 and so on.
-fn numbered_squares(grid: Grid) -> List<Square> {
+// The squares that are numbered 1, 2 and so on, as far as `last` if that's given.
+fn numbered_squares(grid: Grid, last: Int? = none) -> List<Square> {
   var squares = List<Square>()
   for row in 0..grid.dimensions.rows {
     for column in 0..grid.dimensions.columns {
+      if squares.size == last { return squares }
       square = Square { row, column }
       if begins_entry(grid, square, :across) or begins_entry(grid, square, :down) {
         squares.push(square)
@@ -52,6 +55,12 @@ fn answer_at(grid: Grid, first: Square, direction: Direction) -> Answer? {
   }
 
   Answer { first, direction, word }
+}
+
+// What the entry with this number and direction spells, if there is one.
+pub fn find_answer(grid: Grid, number: EntryNumber, direction: Direction) -> Answer? {
+  squares = numbered_squares(grid, number)
+  answer_at(grid, try squares.get(number - 1), direction)
 }
 
 // Across and then down, each by number.

@@ -174,3 +174,175 @@ test "typing off the bottom is refused before anything is played" with scenarios
       == CommandResult { exit_code: 1, stderr: "crossword: line 4: CAT runs off the grid\n" }
   })
 }
+
+test "a clue is the rest of its line, with single spaces and any #" with scenarios {
+  input = """
+    grid 4 4
+    nodes ann
+    block ann 1 4
+    block ann 2 2
+    type ann 1 1 cow down
+    type ann 1 1 CAT across
+    type ann 4 2 TOP
+    clue ann 1 down   Jersey,\tfor  one 
+    clue ann 1 across Pet that purrs in C#
+    clue ann 7 across #1 spot # of all
+    entries ann
+    """
+  stdout = """
+    Entries on ann at 0s:
+    1 across at 1,1 CAT: Pet that purrs in C#
+    3 across at 2,3 ..
+    5 across at 3,1 W.
+    7 across at 4,2 TOP: #1 spot # of all
+    1 down at 1,1 COW: Jersey, for one
+    2 down at 1,3 T.
+    4 down at 2,4 ..P
+    6 down at 3,2 .T
+    Clued: 3 of 8.
+
+
+    """
+  with_tool(() => {
+    expect run_command("play -", input: input) == CommandResult { stdout }
+  })
+}
+
+test "a clue stays with its word when another node renumbers the grid" with scenarios {
+  input = """
+    grid 3 5
+    nodes ann bob
+    type ann 2 1 CRANE
+    wait 1s
+    split ann
+    clue ann 6 across Wading bird
+    block bob 1 1
+    type bob 1 2 ARE down
+    clue bob 1 down Exist
+    heal
+    wait 2s
+    entries ann
+    """
+  stdout = """
+    Entries on ann at 3s:
+    1 across at 1,2 A...
+    5 across at 2,1 CRANE: Wading bird
+    6 across at 3,1 .E..
+    1 down at 1,2 ARE: Exist
+    2 down at 1,3 .A.
+    3 down at 1,4 .N.
+    4 down at 1,5 .E
+    5 down at 2,1 C.
+    Clued: 2 of 8.
+
+
+    """
+  with_tool(() => {
+    expect run_command("play -", input: input) == CommandResult { stdout }
+  })
+}
+
+test "a clue is set aside while its entry is gone, and returns with it" with scenarios {
+  input = """
+    grid 1 5
+    nodes ann
+    type ann 1 1 CRANE
+    clue ann 1 across Wading bird
+    block ann 1 5
+    clue ann 1 across Sprinted
+    entries ann
+    block ann 1 3
+    entries ann
+    clear ann 1 3
+    clear ann 1 1
+    entries ann
+    """
+  stdout = """
+    Entries on ann at 0s:
+    1 across at 1,2 RAN: Sprinted
+    Set aside: across at 1,1 CRANE: Wading bird
+    Clued: 1 of 1.
+
+    Entries on ann at 0s:
+    Set aside: across at 1,1 CRANE: Wading bird
+    Set aside: across at 1,2 RAN: Sprinted
+    Clued: 0 of 0.
+
+    Entries on ann at 0s:
+    1 across at 1,1 CRANE: Wading bird
+    Set aside: across at 1,2 RAN: Sprinted
+    Clued: 1 of 1.
+
+
+    """
+  with_tool(() => {
+    expect run_command("play -", input: input) == CommandResult { stdout }
+  })
+}
+
+test "a later clue wins everywhere, despite crashes and a slow clock" with scenarios {
+  input = """
+    grid 3 1
+    nodes ann bob cy
+    loss 30
+    repeat 50
+    clock ann 1h
+    type ann 1 1 OWL down
+    clue ann 1 down Night bird
+    wait 10s
+    split bob
+    clock bob -1h
+    crash bob
+    restart bob
+    clue bob 1 down Hooter
+    crash bob
+    wait 1s
+    restart bob
+    heal
+    wait 10s
+    entries ann
+    entries cy
+    """
+  stdout = """
+    Entries on ann at 21s:
+    1 down at 1,1 OWL: Hooter
+    Clued: 1 of 1.
+
+    Entries on cy at 21s:
+    1 down at 1,1 OWL: Hooter
+    Clued: 1 of 1.
+
+
+    """
+  with_tool(() => {
+    expect run_command("play -", input: input) == CommandResult { stdout }
+  })
+}
+
+test "a word can't be clued on a node that it hasn't reached" with scenarios {
+  input = """
+    grid 2 2
+    nodes ann bob
+    type ann 1 1 AT
+    entries bob
+    clue bob 1 across Located in
+    entries bob
+    """
+  stdout = """
+    Entries on bob at 0s:
+    1 across at 1,1 ..
+    3 across at 2,1 ..
+    1 down at 1,1 ..
+    2 down at 1,2 ..
+    Clued: 0 of 4.
+
+
+    """
+  with_tool(() => {
+    expect run_command("play -", input: input) == CommandResult {
+      stdout,
+      exit_code: 1,
+      stderr: "crossword: line 5: that entry has an empty square\n",
+    }
+  })
+}

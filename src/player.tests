@@ -160,3 +160,25 @@ test "whatever the top row holds, each clue is beside its own word or else set a
   expect listed == "Entries on ann at 0s:\n{expected.join("\n")}\n\n"
   expect listed.count(": For ") == 6 * 2 * 6
 }
+
+fn refusal_of(lines: Str) -> Text {
+  parsed = script.parse("grid 2 2\nnodes ann\ntype ann 1 1 AT\n{lines}")
+  _ = output_of(parsed, false) catch e { return "{e.line_number}: {e.message}" }
+  "none"
+}
+
+test refusal_of {
+  "clue ann 1 across In"                    => "none"
+  "clue ann 1 down In"                      => "4: that entry has an empty square"
+  "clue ann 2 across In"                    => "4: that node's grid has no such entry"
+  "clue ann 4 across In"                    => "4: that node's grid has no such entry"
+  "clue ann 99999999999999999999 across In" => "4: that node's grid has no such entry"
+  "block ann 1 2\nclue ann 1 across In"     => "5: that node's grid has no such entry"
+  "crash ann\nclue ann 9 across In"         => "5: that node is down"
+}
+
+test "a clue prints as a name does, shown or set aside" {
+  clued = "grid 1 2\nnodes a\ntype a 1 1 OX\nclue a 1 across \u{1b}[2J\u{b}é\u{200e}\u{202e}\n"
+  lines = played("{clued}entries a\nerase a 1 1\nentries a")
+  expect lines.count("across at 1,1 OX: \u{fffd}[2J\u{fffd}é\u{fffd}\n") == 2
+}

@@ -1,6 +1,7 @@
 // Reads a script, which has one command on each line. README.md lists the commands.
 import time
 import ./edits { Action, Direction, Letter, Square }
+import ./entries { EntryNumber }
 import ./grid { Dimensions, Side }
 import ./simulation { Percent, Span, Step }
 import ./stamps { NodeId }
@@ -41,7 +42,7 @@ pub fn parse(text: Str) -> Script {
     }
 
     {
-      words = without_comment(line).words().list()
+      words = words_of(line)
       if words.is_empty() { continue }
       if edit script is some(started) {
         for command in started.parse_line(words) { started.commands.push((index + 1, command)) }
@@ -59,6 +60,12 @@ pub fn parse(text: Str) -> Script {
     line_number: lines.size + 1,
     message: "a script has to begin with `grid` and `nodes`",
   }
+}
+
+// A clue may have a # in it, so its line has no comment.
+fn words_of(line: Str) -> List<Str> {
+  command = if line.words().first() == "clue" { line } else { without_comment(line) }
+  command.words().list()
 }
 
 fn without_comment(line: Str) -> Str {
@@ -173,6 +180,12 @@ fn Script.parse_step(self, words: [Str]) -> Step {
     ["erase", name, row, column] => :make_edit(@node(name), @square(row, column), :erase)
     ["block", name, row, column] => :make_edit(@node(name), @square(row, column), :block)
     ["clear", name, row, column] => :make_edit(@node(name), @square(row, column), :clear)
+    ["clue", name, number, direction, _, ..] => :clue(
+      @node(name),
+      parse_entry_number(number),
+      parse_direction(direction),
+      words[4..].join(" "),
+    )
     ["crash", name] => :crash(@node(name))
     ["restart", name] => :restart(@node(name))
     ["clock", name, offset] => :set_clock(@node(name), parse_duration(offset))
@@ -194,6 +207,7 @@ fn usage(command: Str) -> Text {
     "type" => "expected `type NODE ROW COLUMN LETTERS [across|down]`"
     "erase" | "block" | "clear" => "expected `{command} NODE ROW COLUMN`"
     "crash" | "restart" | "entries" => "expected `{command} NODE`"
+    "clue" => "expected `clue NODE NUMBER across|down TEXT`"
     "clock" => "expected `clock NODE OFFSET`"
     "split" => "expected `split NODE...`"
     "seed" => "expected `seed NUMBER`"
@@ -219,6 +233,12 @@ fn Script.square(self, row: Str, column: Str) -> Square {
   }
 
   fail invalid("there's no square at row {row}, column {column}")
+}
+
+// A number that's too long for an Int is still well written. Like the largest Int, it's no entry's.
+fn parse_entry_number(word: Str) -> EntryNumber {
+  if not is_positive_number(word) { fail invalid("{word} isn't a positive whole number") }
+  word.to_int() else Int.max_value()
 }
 
 fn parse_percent(word: Str) -> Percent {

@@ -6,22 +6,25 @@ fn step_of(line: Str) -> Step {
 }
 
 test step_of {
-  "type bob 2 3 q"   => :make_edit(1, Square { row: 1, column: 2 }, :write('Q'))
-  "erase ann 1 2"    => :make_edit(0, Square { row: 0, column: 1 }, :erase)
-  "block ann 1 2"    => :make_edit(0, Square { row: 0, column: 1 }, :block)
-  "clear ann 1 2"    => :make_edit(0, Square { row: 0, column: 1 }, :clear)
-  "crash bob"        => :crash(1)
-  "restart bob"      => :restart(1)
-  "clock bob -1h30m" => :set_clock(1, -90m)
-  "clock bob +2h"    => :set_clock(1, 2h)
-  "split bob ann"    => :split([1, 0])
-  "heal"             => :heal
-  "seed 7"           => :set_seed(7)
-  "loss 100%"        => :set_loss(100)
-  "repeat 0"         => :set_repeat(0)
-  "delay 0s"         => :set_delay(0s)
-  "wait 1.5s"        => :wait(1500ms)
-  " settle # done"   => :settle
+  "type bob 2 3 q"                             => :make_edit(1, Square { row: 1, column: 2 }, :write('Q'))
+  "erase ann 1 2"                              => :make_edit(0, Square { row: 0, column: 1 }, :erase)
+  "block ann 1 2"                              => :make_edit(0, Square { row: 0, column: 1 }, :block)
+  "clear ann 1 2"                              => :make_edit(0, Square { row: 0, column: 1 }, :clear)
+  "clue bob 2 down Jersey"                     => :clue(1, 2, :down, "Jersey")
+  "\tclue ann +01 across  a \t\r\u{c}b\u{a0} " => :clue(0, 1, :across, "a b\u{a0}")
+  "clue ann 1 across # C# #1"                  => :clue(0, 1, :across, "# C# #1")
+  "crash bob"                                  => :crash(1)
+  "restart bob"                                => :restart(1)
+  "clock bob -1h30m"                           => :set_clock(1, -90m)
+  "clock bob +2h"                              => :set_clock(1, 2h)
+  "split bob ann"                              => :split([1, 0])
+  "heal"                                       => :heal
+  "seed 7"                                     => :set_seed(7)
+  "loss 100%"                                  => :set_loss(100)
+  "repeat 0"                                   => :set_repeat(0)
+  "delay 0s"                                   => :set_delay(0s)
+  "wait 1.5s"                                  => :wait(1500ms)
+  " settle # done"                             => :settle
 }
 
 test "a word goes across, and comments and blank lines keep their numbers" {
@@ -76,6 +79,22 @@ test mistake_in {
   header + "wait -1s"             => "3: -1s is negative"
   header + "wait soon"            => "3: soon isn't a length of time, such as 250ms or 2h"
 }
+
+fn mistake_in_line(line: Str) -> Text { mistake_in(header + line).trim_prefix("3: ") }
+
+test mistake_in_line {
+  "clue ann 1 across \t"    => "expected `clue NODE NUMBER across|down TEXT`"
+  "clue cy 1 across Pet"    => "there's no node named cy"
+  "clue ann 0 across Pet"   => "0 isn't a positive whole number"
+  "clue ann -1 across Pet"  => "-1 isn't a positive whole number"
+  "clue ann 1.0 across Pet" => "1.0 isn't a positive whole number"
+  "clue ann 1 Across Pet"   => "Across isn't `across` or `down`"
+  "clue ann 1 # across Pet" => "# isn't `across` or `down`"
+  "clue ann 1 across#1 Pet" => "across#1 isn't `across` or `down`"
+  "clue# ann 1 across Pet"  => "a comment needs a space before its `#`"
+}
+
+expect parse("grid 1 1\n# clue\nnodes clue # a name").names == ["clue"]
 
 test "a command with the wrong number of words says what it expects" {
   command =

@@ -2,7 +2,8 @@
 // steps always give the same run.
 import random
 import ./cluster { Cluster, MessageId }
-import ./edits { Action, Edit, Square }
+import ./edits { Action, ClueChange, Direction, Edit, Square }
+import ./entries { EntryNumber, find_answer }
 import ./grid { Dimensions, Grid }
 import ./node { Message }
 import ./stamps { NodeId }
@@ -12,6 +13,7 @@ pub type Span = Duration where it >= 0s, "can't be negative"
 
 pub type Step =
   | make_edit(NodeId, Square, Action)
+  | clue(NodeId, EntryNumber, Direction, Text)  // by the node's own numbers, as they are by then
   | crash(NodeId)
   | restart(NodeId)
   | set_clock(NodeId, Duration)  // how far it's ahead of the true time
@@ -28,6 +30,8 @@ pub type Step =
 pub table Refusal | message: Str {
   node_is_down    | "that node is down"
   node_is_up      | "that node is already up"
+  no_such_entry   | "that node's grid has no such entry"
+  unfilled_entry  | "that entry has an empty square"
   total_loss      | "the nodes can't settle while every message is lost"
   out_of_time     | "a clock would be more than 18,000 years from the start"
 }
@@ -70,6 +74,7 @@ pub fn Simulation.new(node_count: Size, dimensions: Dimensions) -> Simulation {
 pub fn Simulation.run<E>(edit self, step: Step, watch: fn(Simulation, Event) fails E) {
   match step {
     :make_edit(id, square, action) => @make_edit(id, square, action, watch)
+    :clue(id, number, direction, text) => @clue(id, number, direction, text, watch)
     :crash(id) => @crash(id, watch)
     :restart(id) => @restart(id, watch)
     :set_clock(id, offset) => @clock_offsets[id] = offset
@@ -107,6 +112,20 @@ fn Simulation.make_edit<E>(
   if not @is_up(id) { fail Refusal.node_is_down }
   @send(id, @cluster.make_edit(id, square, action, @time_in(@clock_offsets[id])))
   watch(self, :edited(@cluster.history[@cluster.history.size - 1]))
+}
+
+fn Simulation.clue<E>(
+  edit self,
+  id: NodeId,
+  number: EntryNumber,
+  direction: Direction,
+  text: Str,
+  watch: fn(Simulation, Event) fails E,
+) {
+  answer = find_answer(@grid(id), number, direction) else fail Refusal.no_such_entry
+  if answer.word.has('.') { fail Refusal.unfilled_entry }
+  clue = ClueChange { direction, word: answer.word, text }
+  @make_edit(id, answer.first, :set_clue(Frozen.of(clue)), watch)
 }
 
 fn Simulation.crash<E>(edit self, id: NodeId, watch: fn(Simulation, Event) fails E) {
