@@ -30,6 +30,7 @@ a line's first `#` directly follows anything else, as in `CAT#DOG`, the line is 
 | `erase NODE ROW COLUMN` | Removes a letter |
 | `block NODE ROW COLUMN`, `clear NODE ROW COLUMN` | Places or clears a block, and its opposite |
 | `clue NODE NUMBER across\|down TEXT` | Clues the entry that has that number on that node now. It has to be filled in |
+| `unclue NODE ROW COLUMN WORD across\|down` | Removes that word's clue, whether it's shown, set aside or still on its way |
 | `crash NODE`, `restart NODE` | The node loses its memory, and starts again from its disk |
 | `clock NODE OFFSET` | Sets its clock that far from the true time, as in `-2h` or `30y` |
 | `split NODE...`, `heal` | Cuts these nodes off from the rest, or ends the split |

@@ -346,3 +346,73 @@ test "a word can't be clued on a node that it hasn't reached" with scenarios {
     }
   })
 }
+
+test "a clue that's removed while it's set aside doesn't return with its word" with scenarios {
+  input = """
+    grid 1 3
+    nodes ann bob
+    type ann 1 1 CAT
+    wait 1s
+    split ann
+    type bob 1 2 O
+    clue bob 1 across Camp bed
+    wait 1s
+    clue ann 1 across Mouser
+    heal
+    wait 2s
+    entries ann
+    unclue bob 1 1 cat across
+    type bob 1 2 A
+    wait 1s
+    entries ann
+    """
+  stdout = """
+    Entries on ann at 4s:
+    1 across at 1,1 COT: Camp bed
+    Set aside: across at 1,1 CAT: Mouser
+    Clued: 1 of 1.
+
+    Entries on ann at 5s:
+    1 across at 1,1 CAT
+    Set aside: across at 1,1 COT: Camp bed
+    Clued: 0 of 1.
+
+
+    """
+  with_tool(() => {
+    expect run_command("play -", input: input) == CommandResult { stdout }
+  })
+}
+
+test "a clue and its removal are stamped, traced and counted as edits" with scenarios {
+  input = """
+    grid 2 1
+    nodes ann
+    type ann 1 1 OX down
+    clue ann 1 down Yoked beast
+    crash ann
+    restart ann
+    unclue ann 1 1 OX down
+    settle
+    entries ann
+    """
+  stdout = """
+           0s  ann types O at 1,1, stamped 0s+0
+           0s  ann types X at 2,1, stamped 0s+1
+           0s  ann clues OX down at 1,1, stamped 0s+2
+           0s  ann crashes
+           0s  ann restarts
+           0s  ann unclues OX down at 1,1, stamped 0s+3
+    Settled at 0s, and all copies are identical.
+    So far: 4 edits, 1 crash, 0 messages sent, 0 repeated, 0 dropped.
+
+    Entries on ann at 0s:
+    1 down at 1,1 OX
+    Clued: 0 of 1.
+
+
+    """
+  with_tool(() => {
+    expect run_command("--trace play -", input: input) == CommandResult { stdout }
+  })
+}

@@ -174,6 +174,7 @@ test refusal_of {
   "clue ann 4 across In"                    => "4: that node's grid has no such entry"
   "clue ann 99999999999999999999 across In" => "4: that node's grid has no such entry"
   "block ann 1 2\nclue ann 1 across In"     => "5: that node's grid has no such entry"
+  "crash ann\nunclue ann 1 1 AT across"     => "5: that node is down"
   "crash ann\nclue ann 9 across In"         => "5: that node is down"
 }
 
@@ -181,4 +182,25 @@ test "a clue prints as a name does, shown or set aside" {
   clued = "grid 1 2\nnodes a\ntype a 1 1 OX\nclue a 1 across \u{1b}[2J\u{b}é\u{200e}\u{202e}\n"
   lines = played("{clued}entries a\nerase a 1 1\nentries a")
   expect lines.count("across at 1,1 OX: \u{fffd}[2J\u{fffd}é\u{fffd}\n") == 2
+}
+
+test "a removal beats an earlier clue that hasn't arrived, but not a later one" {
+  (clue, unclue) = ("clue ann 1 across Steer", "unclue bob 1 1 ox across")
+  (earlier, later, clued) = each((clue, unclue, 0), (unclue, clue, 1))
+  output = played("""
+    grid 1 2
+    nodes ann bob
+    split ann
+    type ann 1 1 OX
+    {earlier}
+    wait 1s
+    {later}
+    crash bob
+    restart bob
+    crash bob
+    settle
+    entries ann
+    entries bob
+    """)
+  expect output.count("Clued: {clued} of 1.") == 2 and not output.contains("Set aside")
 }

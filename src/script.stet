@@ -1,6 +1,6 @@
 // Reads a script, which has one command on each line. README.md lists the commands.
 import time
-import ./edits { Action, Direction, Letter, Square }
+import ./edits { Action, ClueChange, Direction, Letter, Square }
 import ./entries { EntryNumber }
 import ./grid { Dimensions, Side }
 import ./simulation { Percent, Span, Step }
@@ -156,6 +156,12 @@ fn Script.parse_typing(
   commands
 }
 
+fn Script.parse_unclue(self, id: NodeId, first: Square, direction: Direction, word: Str) -> Step {
+  var capitals = ""
+  for letter in @letters(first, direction, word) { capitals.push_char(letter) }
+  :make_edit(id, first, :set_clue(Frozen.of(ClueChange { direction, word: capitals, text: none })))
+}
+
 // The word in capitals. It has to fit on the grid.
 fn Script.letters(self, first: Square, direction: Direction, word: Str) -> List<Letter> {
   var letters = List<Letter>()
@@ -186,6 +192,8 @@ fn Script.parse_step(self, words: [Str]) -> Step {
       parse_direction(direction),
       words[4..].join(" "),
     )
+    ["unclue", name, row, column, word, direction] =>
+      @parse_unclue(@node(name), @square(row, column), parse_direction(direction), word)
     ["crash", name] => :crash(@node(name))
     ["restart", name] => :restart(@node(name))
     ["clock", name, offset] => :set_clock(@node(name), parse_duration(offset))
@@ -208,6 +216,7 @@ fn usage(command: Str) -> Text {
     "erase" | "block" | "clear" => "expected `{command} NODE ROW COLUMN`"
     "crash" | "restart" | "entries" => "expected `{command} NODE`"
     "clue" => "expected `clue NODE NUMBER across|down TEXT`"
+    "unclue" => "expected `unclue NODE ROW COLUMN WORD across|down`"
     "clock" => "expected `clock NODE OFFSET`"
     "split" => "expected `split NODE...`"
     "seed" => "expected `seed NUMBER`"

@@ -83,22 +83,39 @@ test mistake_in {
 fn mistake_in_line(line: Str) -> Text { mistake_in(header + line).trim_prefix("3: ") }
 
 test mistake_in_line {
-  "clue ann 1 across \t"    => "expected `clue NODE NUMBER across|down TEXT`"
-  "clue cy 1 across Pet"    => "there's no node named cy"
-  "clue ann 0 across Pet"   => "0 isn't a positive whole number"
-  "clue ann -1 across Pet"  => "-1 isn't a positive whole number"
-  "clue ann 1.0 across Pet" => "1.0 isn't a positive whole number"
-  "clue ann 1 Across Pet"   => "Across isn't `across` or `down`"
-  "clue ann 1 # across Pet" => "# isn't `across` or `down`"
-  "clue ann 1 across#1 Pet" => "across#1 isn't `across` or `down`"
-  "clue# ann 1 across Pet"  => "a comment needs a space before its `#`"
+  "clue ann 1 across \t"      => "expected `clue NODE NUMBER across|down TEXT`"
+  "clue cy 1 across Pet"      => "there's no node named cy"
+  "clue ann 0 across Pet"     => "0 isn't a positive whole number"
+  "clue ann -1 across Pet"    => "-1 isn't a positive whole number"
+  "clue ann 1.0 across Pet"   => "1.0 isn't a positive whole number"
+  "clue ann 1 Across Pet"     => "Across isn't `across` or `down`"
+  "clue ann 1 # across Pet"   => "# isn't `across` or `down`"
+  "clue ann 1 across#1 Pet"   => "across#1 isn't `across` or `down`"
+  "unclue ann 1 1 cat"        => "expected `unclue NODE ROW COLUMN WORD across|down`"
+  "unclue ann 1 1 c.t across" => "c.t isn't made of the letters A to Z"
+  "unclue ann 1 2 cat across" => "cat runs off the grid"
+  "unclue ann 1 1 cat down"   => "cat runs off the grid"
+  "unclue ann 3 1 at across"  => "there's no square at row 3, column 1"
+  "unclue ann 2 3 a down"     => "none"
+  "clue# ann 1 across Pet"    => "a comment needs a space before its `#`"
 }
 
 expect parse("grid 1 1\n# clue\nnodes clue # a name").names == ["clue"]
 
 test "a command with the wrong number of words says what it expects" {
-  command =
-    each("type", "erase", "crash", "clock", "seed", "loss", "wait", "heal", "show", "entries")
+  command = each(
+    "type",
+    "erase",
+    "crash",
+    "clock",
+    "seed",
+    "loss",
+    "wait",
+    "heal",
+    "show",
+    "entries",
+    "unclue",
+  )
   message = mistake_in("{header}{command} 1 2 3 4 5 6")
   expect message.starts_with("3: expected") and message.contains("`{command}")
   expect mistake_in("{header}split") == "3: expected `split NODE...`"
@@ -127,6 +144,7 @@ const every_command = """
   settle
   show
   entries ann
+  unclue bob 1 1 at down
   """
 
 fn with_line(index: Size, line: Str) -> Text {
