@@ -1,5 +1,6 @@
+import random
 import unicode
-import ./edits { Action, ClueChange, Direction, Square }
+import ./edits { Action, ClueChange, Direction, Edit, Square }
 import ./grid { Dimensions }
 import ./model
 import ./script
@@ -203,4 +204,74 @@ test "a removal beats an earlier clue that hasn't arrived, but not a later one" 
     entries bob
     """)
   expect output.count("Clued: {clued} of 1.") == 2 and not output.contains("Set aside")
+}
+
+// With so few words and squares, people keep cluing the same ones, and words keep coming back.
+fn random_line(edit rng: random.Rng, serial: Int) -> Text {
+  name = ["ann", "bob", "cy"][rng.below(3)]
+  square = "{rng.between(1, 2)} {rng.between(1, 3)}"
+  direction = ["across", "down"][rng.below(2)]
+  word = ["AA", "AA", "AB"][rng.below(3)]
+  match rng.below(20) {
+    0..=5 => "clue {name} {rng.between(1, 4)} {direction} Clue #{serial}"
+    6..=7 => "unclue {name} 1 {rng.between(1, 2)} {word} {direction}"
+    8..=10 => "type {name} 1 {rng.between(1, 3)} {word} down"
+    11 => "{["block", "clear", "erase"][rng.below(3)]} {name} {square}"
+    12 => "crash {name}"
+    13..=14 => "restart {name}"
+    15 => "split {name}"
+    16 => "clock {name} {rng.between(-1, 1)}h"
+    else => "wait {rng.between(1, 200)}ms"
+  }
+}
+
+fn Simulation.list(self, id: Size) -> List<Text> {
+  text = entry_list(@cluster.machines[id].node.grid, "", @now)
+  text.trim_end().lines()[1..].map(line => "{line}")
+}
+
+test "as three people clue at once through any faults, each node lists what the model does" (
+  seed: u64,
+) {
+  var rng = random.new(seed)
+  var text =
+    "grid 2 3\nnodes ann bob cy\nloss 30\nrepeat 30\ntype ann 1 1 AAA\ntype bob 2 1 AAA\nsettle\n"
+  for serial in 0..40 { text.add("{random_line(edit rng, serial)}\n") }
+  parsed = script.parse(text + "settle")
+
+  var simulation = Simulation(3, parsed.dimensions), seen = List.filled(3, Set<Edit>())
+  for (_, command) in parsed.commands {
+    :step(step) = command else continue
+    edits_before = simulation.cluster.history.size
+    simulation.run(step, (state, event) => {
+      id = match event {
+        :edited(change) => {
+          seen[change.stamp.author].add(change)
+          change.stamp.author
+        }
+        :carried(message, fate) => {
+          if fate is not :delivered or message.kind is :receipt { return }
+          seen[message.to].extend(message.edits)
+          message.to
+        }
+        :crashed(id) | :restarted(id) => id
+      }
+
+      expect state.list(id) == model.expected_list(2, 3, seen[id].keys())
+    }) catch Refusal(_) {}  // The lines are made up blindly, so some can't be played.
+
+    // A clue is accepted just if its entry is listed and filled in, and then it shows there.
+    if step is :clue(id, number, direction, clue) {
+      list = simulation.list(id)
+      line = list.first_where(listed => listed.starts_with("{number} {direction} "))
+      if simulation.is_up(id) and line is some(entry) and not entry.has('.') {
+        expect entry.ends_with(": {clue}") and simulation.cluster.history.size == edits_before + 1
+      } else {
+        expect simulation.cluster.history.size == edits_before
+      }
+    }
+  }
+
+  expected = model.expected_list(2, 3, simulation.cluster.history)
+  for id in 0..3 { expect simulation.list(id) == expected }
 }
