@@ -6,6 +6,7 @@ network, where messages are lost, delayed and repeated, nodes crash, and clocks 
 
     stet build -o tmp/crossword
     tmp/crossword play examples/conflict.txt       # a letter against the opposite block
+    tmp/crossword play examples/clues.txt          # two people, from an empty grid to a clued puzzle
     tmp/crossword random --nodes 5 --loss 50       # made-up edits and faults; --help has the settings
     tmp/crossword random --edits 5 --trace         # with every edit, message and crash
     tmp/crossword random --seed 7 --script | tmp/crossword play -
@@ -42,6 +43,14 @@ a line's first `#` directly follows anything else, as in `CAT#DOG`, the line is 
 | `show` | Prints every node's grid, with `#` for a block and `.` for an empty square |
 | `entries NODE` | Prints that node's numbered entries and their clues, and then the clues that are set aside |
 
+## Entries and clues
+An entry is a run of two or more white squares, across or down, with a block or an edge at each end.
+The squares that begin entries are numbered from 1 in reading order.
+
+A clue belongs to its first square, its direction and its word, never to its number. It shows while
+the entry there is exactly that word. Otherwise it's *set aside*, and it returns when that entry does.
+[examples/clues.txt](examples/clues.txt) takes two people through all of this.
+
 ## How it works
 - **Order** (src/stamps.stet, src/edits.stet). Each edit is stamped by a hybrid logical clock: a
   time, a counter and its author. No edit is refused for a clock that's far ahead, so its time spreads
@@ -50,6 +59,9 @@ a line's first `#` directly follows anything else, as in `CAT#DOG`, the line is 
 - **Merging** (src/grid.stet). A square and its opposite share one record of whether they're blocks,
   which the latest `block`, `clear` or `type` on either of them decides. So a later letter removes
   both blocks, and a later block covers both letters. **A covered letter returns** when its block goes.
+  Each square, direction and word has a record too, which the latest `clue` or `unclue` decides.
+- **Listing** (src/entries.stet). Numbers aren't stored, so each `clue` counts its way to its entry.
+  That takes about 50 ms at the bottom of a full 1000 by 1000 grid.
 - **Sharing** (src/node.stet). A node saves each edit that's news to it, and offers it to every peer
   until that peer sends a receipt or a later edit replaces it. After a restart, it rebuilds its grid
   and its clock from its journal, and offers the whole grid. Nodes that agree send nothing.

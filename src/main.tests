@@ -2,6 +2,7 @@
 import server/scenarios { CommandResult, run_command }
 
 const conflict: [u8] = embed "../examples/conflict.txt"
+const clues: [u8] = embed "../examples/clues.txt"
 
 fn with_tool(scene: fn()) {
   example = conflict.utf8() else panic("the example is text")
@@ -414,5 +415,14 @@ test "a clue and its removal are stamped, traced and counted as edits" with scen
     """
   with_tool(() => {
     expect run_command("--trace play -", input: input) == CommandResult { stdout }
+  })
+}
+
+test "the example of clues ends with a fully clued puzzle, and nothing set aside" with scenarios {
+  input = clues.utf8() else panic("the example is text")
+  with_tool(() => {
+    result = run_command("play -", input: input)
+    expect result.exit_code == 0 and result.stdout.count("Set aside") == 2
+    expect result.stdout.ends_with("3 down at 1,3 BET: Wager\nClued: 6 of 6.\n\n")
   })
 }

@@ -16,3 +16,28 @@ converges --rows 1000 --columns 1000 --nodes 100 --edits 20
   || { echo "the largest run didn't show every grid"; exit 1; }
 converges --loss 99 --repeat 100 --nodes 8 --edits 500
 converges --delay 1h --skew 10000y --crashes 50 --splits 50 --edits 2000
+
+# The last entry of the largest grid is clued, on the most nodes.
+"$PROGRAM" play - > out <<END
+grid 1000 1000
+nodes $(seq -s ' ' 100)
+type 1 1000 999 OX
+block 1 1000 998
+clue 1 2000 across Steer
+settle
+entries 100
+END
+grep -qx '2000 across at 1000,999 OX: Steer' out || { echo "a clue didn't reach node 100"; exit 1; }
+
+# A clue for the longest word outlasts a renumbering.
+word=$(printf '%01000d' 0 | tr 0 A)
+"$PROGRAM" play - > out <<END
+grid 1000 1000
+nodes ann bob
+type ann 1000 1 $word
+clue ann 1999 across Scream
+block bob 100 100
+settle
+entries bob
+END
+grep -qx "2003 across at 1000,1 $word: Scream" out || { echo "the longest word lost its clue"; exit 1; }
