@@ -31,6 +31,10 @@ spec fn Wire.extends(self, before: Wire) -> Bool {
   }
 }
 
+fn Wire.message(self, id: MessageId) -> read Message {
+  @messages.get(id) else panic("message {id} has been discarded")
+}
+
 fn Wire.send(edit self, messages: [Message]) -> List<MessageId> {
   claim every id, message in @messages {
     (old @messages).get(id) == message or messages.has(message)
@@ -194,9 +198,7 @@ pub fn Cluster.offer_again(edit self, id: NodeId) -> List<MessageId> {
   @wire.send(@machines[id].node.offer_again())
 }
 
-pub fn Cluster.message(self, id: MessageId) -> read Message {
-  @wire.messages.get(id) else panic("message {id} has been discarded")
-}
+pub fn Cluster.message(self, id: MessageId) -> read Message { @wire.message(id) }
 
 // An offer is merged and answered. A receipt isn't answered, and ends the offers of its edits.
 spec fn Cluster.has_handled(self, message: Message, replies: [MessageId]) -> Bool {
@@ -216,7 +218,7 @@ pub fn Cluster.deliver(edit self, id: MessageId) -> List<MessageId> {
   claim @has_only_talked(old self)
   claim (old @wire.messages).get(id) is some(message) and @has_handled(message, result)
 
-  message = copy @message(id)
+  message = @wire.message(id)
   effects = @machines[message.to].node.receive(message)
   @machines[message.to].journal.extend(effects.save)
   @wire.send(effects.send)

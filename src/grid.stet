@@ -120,8 +120,13 @@ fn keep_later<K: Key + Copy + Owned>(edit winners: Map<K, Edit>, key: K, change:
     }
   }
 
-  if winners.get(key) is some(winner) and not change.is_after(winner) { return false }
-  winners[key] = change
+  if edit winners.get(key) is some(winner) {
+    if not change.is_after(winner) { return false }
+    winner = change
+  } else {
+    winners[key] = change
+  }
+
   true
 }
 
