@@ -6,9 +6,10 @@
 // it, or else a crash after it that also loses its messages.
 part proofs/cluster, proofs/catching_up
 
-import ./edits { Action, Edit, Square }
+import ./edits { Action, Answer, Edit, Square }
 import ./grid {
-  Dimensions, same_edits_cover_the_same, same_edits_show_the_same, winners_are_enough,
+  Dimensions, only_a_later_edit_replaces_a_clue, same_edits_cover_the_same,
+  same_edits_show_the_same, winners_are_enough,
 }
 import ./node { Message, Node }
 import ./stamps { NodeId }
@@ -234,6 +235,10 @@ pub fn Cluster.restart(edit self, id: NodeId) {
     if @dimensions.has(square) {
       @machines[id].node.grid.content(square) == (old self).machines[id].node.grid.content(square)
     }
+  }
+
+  claim every answer: Answer {
+    @machines[id].node.grid.clue(answer) == (old self).machines[id].node.grid.clue(answer)
   }
 
   // The receipts were only in memory, so it has its whole grid to offer again.

@@ -98,6 +98,15 @@ pub fn Grid.merge(edit self, change: Edit) -> Bool {
     if (old self).holds(other) { @holds(other) or (result and change.is_after(other)) }
   }
 
+  // Only an edit to an answer's own clue changes that clue, and it changes no square.
+  claim every answer: Answer {
+    change.answer() == answer or @clue(answer) == (old self).clue(answer)
+  }
+
+  claim if change.action is :set_clue(_) {
+    every square: Square { @content(square) == (old self).content(square) }
+  }
+
   if change.answer() is some(answer) { return keep_later(edit @clues, answer, change) }
 
   pair = @dimensions.pair(change.square)
@@ -150,6 +159,8 @@ pub fn Grid.clue(self, answer: Answer) -> Text? {
 }
 
 pub fn Grid.all_clues(self) -> Map<Answer, Text> {
+  claim every answer: Answer { result.get(answer) == @clue(answer) }
+
   var texts = Map<Answer, Text>()
   for answer, winner in @clues {
     if winner.clue() is some(text) { texts[answer] = text }

@@ -9,7 +9,7 @@ pub proof fn quiet_nodes_have_every_edit(cluster: Cluster, id: NodeId) {
   claim cluster.machines[id].node.grid.is_merge_of(cluster.history)
 }
 
-// Nodes that have every edit show the same grid, even while they're still making offers.
+// Nodes that have every edit have the same grid and clues, even while they're still making offers.
 pub proof fn caught_up_nodes_agree(cluster: Cluster, a: NodeId, b: NodeId, square: Square) {
   require cluster.is_caught_up(), a < cluster.machines.size, b < cluster.machines.size
   require cluster.dimensions.has(square)
@@ -17,6 +17,9 @@ pub proof fn caught_up_nodes_agree(cluster: Cluster, a: NodeId, b: NodeId, squar
   claim cluster.machines[a].node.grid.is_merge_of(cluster.history)
   claim cluster.machines[a].node.grid.content(square)
     == cluster.machines[b].node.grid.content(square)
+  claim every answer: Answer {
+    cluster.machines[a].node.grid.clue(answer) == cluster.machines[b].node.grid.clue(answer)
+  }
 
   same_edits_show_the_same(
     cluster.machines[a].node.grid,
@@ -32,6 +35,9 @@ pub proof fn quiet_nodes_agree(cluster: Cluster, a: NodeId, b: NodeId, square: S
 
   claim cluster.machines[a].node.grid.content(square)
     == cluster.machines[b].node.grid.content(square)
+  claim every answer: Answer {
+    cluster.machines[a].node.grid.clue(answer) == cluster.machines[b].node.grid.clue(answer)
+  }
 
   // Both have merged the same edits.
   quiet_nodes_have_every_edit(cluster, a)
@@ -49,4 +55,16 @@ pub proof fn stamps_alone_decide(cluster: Cluster, a: Edit, b: Edit) {
 
   claim (a.stamp == b.stamp) == (a == b)
   claim a.is_after(b) == (a.stamp > b.stamp)
+}
+
+// Every step extends a cluster, so this covers any run of edits, crashes and network faults.
+pub proof fn no_clue_is_lost(before: Cluster, after: Cluster, id: NodeId, answer: Answer) {
+  require after.extends(before), id < before.machines.size
+  require before.machines[id].node.grid.clue(answer) is not none
+
+  spec had = before.machines[id].node.grid
+  spec has = after.machines[id].node.grid
+  claim has.clue(answer) == had.clue(answer) or has.has_replaced(had, answer)
+
+  only_a_later_edit_replaces_a_clue(had, has, answer)
 }
