@@ -1,7 +1,9 @@
 // A grid's entries, their numbers, and which clues they show. All of it is worked out from the
 // squares whenever it's needed, so a change in the grid never has to move or remove a clue.
+part proofs/entries
+
 import ./edits { Answer, Direction, Square }
-import ./grid { Grid }
+import ./grid { Content, Grid }
 
 pub type EntryNumber = Int where it >= 1
 
@@ -24,6 +26,8 @@ fn follows_white(grid: Grid, square: Square, direction: Direction) -> Bool {
 }
 
 fn begins_entry(grid: Grid, square: Square, direction: Direction) -> Bool {
+  claim result == is_start(grid, square, direction)
+
   not follows_white(grid, square, direction)
     and is_white(grid, square)
     and is_white(grid, square.along(direction, 1))
@@ -31,9 +35,20 @@ fn begins_entry(grid: Grid, square: Square, direction: Direction) -> Bool {
 
 // The squares that are numbered 1, 2 and so on, as far as `last` if that's given.
 fn numbered_squares(grid: Grid, last: Int? = none) -> List<Square> {
+  claim is_in_reading_order(result) and every square in result { is_numbered(grid, square) }
+  claim if last is none {
+    every square: Square {
+      if is_numbered(grid, square) { result.has(square) }
+    }
+  }
+
   var squares = List<Square>()
   for row in 0..grid.dimensions.rows {
+    invariant are_numbered_before(grid, squares, row, 0)
+
     for column in 0..grid.dimensions.columns {
+      invariant are_numbered_before(grid, squares, row, column)
+
       if squares.size == last { return squares }
       square = Square { row, column }
       if begins_entry(grid, square, :across) or begins_entry(grid, square, :down) {
@@ -47,10 +62,22 @@ fn numbered_squares(grid: Grid, last: Int? = none) -> List<Square> {
 
 // What the entry that begins here spells, if there is one.
 fn answer_at(grid: Grid, first: Square, direction: Direction) -> Answer? {
+  claim if result is some(found) {
+    found.first == first and found.direction == direction and is_entry(grid, found)
+  }
+
+  claim every answer: Answer {
+    if answer.first == first and answer.direction == direction and is_entry(grid, answer) {
+      result == answer
+    }
+  }
+
   if not begins_entry(grid, first, direction) { return none }
 
   var word = ""
   while is_white(grid, first.along(direction, word.size)) {
+    invariant is_spelled(grid, first, direction, word)
+
     word.push(grid.content(first.along(direction, word.size)).symbol())
   }
 
@@ -59,16 +86,51 @@ fn answer_at(grid: Grid, first: Square, direction: Direction) -> Answer? {
 
 // What the entry with this number and direction spells, if there is one.
 pub fn find_answer(grid: Grid, number: EntryNumber, direction: Direction) -> Answer? {
+  claim if result is some(found) { found.direction == direction and is_entry(grid, found) }
+
   squares = numbered_squares(grid, number)
   answer_at(grid, try squares.get(number - 1), direction)
 }
 
 // Across and then down, each by number.
 pub fn list_entries(grid: Grid) -> List<Entry> {
+  // A clue only shows beside its own word, where the grid spells that.
+  claim every entry in result {
+    is_entry(grid, entry.answer) and entry.clue == grid.clue(entry.answer)
+  }
+
+  claim every entry in result {
+    numbered_squares(grid).get(entry.number - 1) == entry.answer.first
+  }
+
+  // Every entry is listed, and just once.
+  claim every answer: Answer {
+    result.count(entry => entry.answer == answer) == if is_entry(grid, answer) { 1 } else { 0 }
+  }
+
   squares = numbered_squares(grid)
+  prove every answer: Answer {
+    if is_entry(grid, answer) {
+      is_numbered(grid, answer.first) and squares.has(answer.first)
+    }
+  }
+
   var entries = List<Entry>()
-  for direction in Direction.all {
+  for done, direction in Direction.all {
+    invariant every answer: Answer {
+      entries.count(entry => entry.answer == answer)
+        == if is_entry(grid, answer) and Int(answer.direction) < done { 1 } else { 0 }
+    }
+
     for index, first in squares {
+      invariant every answer: Answer {
+        is_done = Int(answer.direction) < done
+          or (answer.direction == direction and squares[..index].has(answer.first))
+        entries.count(entry => entry.answer == answer)
+          == if is_entry(grid, answer) and is_done { 1 } else { 0 }
+      }
+
+      prove not squares[..index].has(first)
       if answer_at(grid, first, direction) is some(answer) {
         entries.push(Entry { number: index + 1, clue: grid.clue(answer), answer })
       }
@@ -80,6 +142,12 @@ pub fn list_entries(grid: Grid) -> List<Entry> {
 
 // The clues whose answers aren't on the grid, by square, then direction, then word.
 pub fn list_set_aside(grid: Grid) -> List<(Answer, Text)> {
+  claim every (answer, text) in result { grid.clue(answer) == text }
+  claim every answer: Answer {
+    result.count(clue => clue.0 == answer)
+      == if grid.clue(answer) is not none and not is_entry(grid, answer) { 1 } else { 0 }
+  }
+
   var clues = List<(Answer, Text)>()
   for answer, text in grid.all_clues() {
     if answer_at(grid, answer.first, answer.direction) != answer { clues.push((answer, text)) }

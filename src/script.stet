@@ -64,6 +64,8 @@ pub fn parse(text: Str) -> Script {
 
 // A clue may have a # in it, so its line has no comment.
 fn words_of(line: Str) -> List<Str> {
+  claim if fails { line.words().first() != "clue" }
+
   command = if line.words().first() == "clue" { line } else { without_comment(line) }
   command.words().list()
 }
