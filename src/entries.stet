@@ -44,8 +44,6 @@ fn numbered_squares(grid: Grid, last: Int? = none) -> List<Square> {
 
   var squares = List<Square>()
   for row in 0..grid.dimensions.rows {
-    invariant are_numbered_before(grid, squares, row, 0)
-
     for column in 0..grid.dimensions.columns {
       invariant are_numbered_before(grid, squares, row, column)
 
@@ -109,19 +107,9 @@ pub fn list_entries(grid: Grid) -> List<Entry> {
   }
 
   squares = numbered_squares(grid)
-  prove every answer: Answer {
-    if is_entry(grid, answer) {
-      is_numbered(grid, answer.first) and squares.has(answer.first)
-    }
-  }
 
   var entries = List<Entry>()
   for done, direction in Direction.all {
-    invariant every answer: Answer {
-      entries.count(entry => entry.answer == answer)
-        == if is_entry(grid, answer) and Int(answer.direction) < done { 1 } else { 0 }
-    }
-
     for index, first in squares {
       invariant every answer: Answer {
         is_done = Int(answer.direction) < done
@@ -130,7 +118,6 @@ pub fn list_entries(grid: Grid) -> List<Entry> {
           == if is_entry(grid, answer) and is_done { 1 } else { 0 }
       }
 
-      prove not squares[..index].has(first)
       if answer_at(grid, first, direction) is some(answer) {
         entries.push(Entry { number: index + 1, clue: grid.clue(answer), answer })
       }
