@@ -91,6 +91,17 @@ repeated and reordered messages, crashes and restarts.
 - A node never forgets an edit, unless a later one replaces it, and a restart doesn't change its grid.
   It does forget its receipts, and so has its whole grid to offer again.
 
+**Clues** (src/entries.stet, src/proofs/)
+- A square, direction and word has a clue exactly if the latest `clue` or `unclue` for it that the
+  node has merged gave it that one. No other edit changes it, and these change no letter or block.
+- Through any run, a node keeps each clue that it has had, until it has a later `clue` or `unclue`
+  for the same square, direction and word. Where copies are called identical below, their clues are too.
+- A node's list has each entry of its grid once, and nothing else as an entry. Each has its number in
+  reading order, and the clue for just that square, direction and word, if there is one.
+- The clues that are set aside are exactly the rest. So each clue is listed once, shown or set aside.
+- That's proved of the list before it's put into words. Its order and its wording are only tested, and
+  so is that `clue` picks the entry with the given number, and refuses one with an empty square.
+
 **Catching up** (src/proofs/catching_up.stet). An *exchange* is the offer that a node sends a peer
 when its timer fires, and the receipt for it.
 - If that offer arrives, however late and whatever happens meanwhile, the peer has merged every edit
@@ -103,9 +114,9 @@ when its timer fires, and the receipt for it.
   ever made and no others, so all copies are identical.
 
 **Reading a script** (src/script.stet)
-- All that's cut from a line before it's split into words is a comment whose `#` begins the line or
-  follows white space. A line is refused for a `#` exactly if its first one follows anything else.
-  That every remaining word is used is only tested.
+- Removing a line's comment cuts only from a `#` that begins the line or follows white space, and
+  refuses the line exactly if its first `#` follows anything else. That this is done to every line
+  but a `clue`, and that every remaining word is used, are only tested.
 - No script that's accepted has more than 1000 rows, 1000 columns or 100 nodes. That one within the
   limits is accepted is only tested, and so is the check on `random`'s options.
 
@@ -119,7 +130,7 @@ when its timer fires, and the receipt for it.
 ## What's checked at run time
 - A `settle` panics if the nodes aren't quiet after 100 times as many retries as its loss should
   need. That limit counts on simulated time moving on, which is only tested.
-- After a `settle`, the run panics unless every node is quiet and all copies are identical.
+- After a `settle`, the run panics unless every node is quiet and all copies are identical, clues too.
 
 ## What's only tested
 - That the simulation keeps a timer set for each node that has something to offer, and carries
