@@ -1,10 +1,10 @@
 # Notes
 
 ## Open questions about the spec
-None.
+- Should a preview be let off the rule of symmetry? Its ticket draws unused squares as blocks and keeps every letter, but an empty square can be opposite a letter, and SPEC.md says that every grid that a node ever shows is symmetric. For now symmetry wins, and just those squares stay `.`. So `CAT` at the start of a 1 by 5 grid previews as `C A T . .`, and not as `C A T # #`, which nobody could make with `block`.
 
 ## Rules that must always hold
-1. Every grid that I'm shown is symmetric: turn it halfway around, and blocks land on blocks.
+1. Every grid that I'm shown, even a preview, is symmetric: turn it halfway around, and blocks land on blocks.
 2. When my edit conflicts with someone else's, the one with the later timestamp wins, on every node, in whatever order and however often they arrive.
 3. My edit sorts after every edit that I had already seen, whatever my clock says, and even after a restart. So it shows on my grid at once.
 4. Once messages get through, everybody has the same grid, and lists the same entries and clues, including those set aside.
@@ -15,6 +15,8 @@ None.
 9. A clue only ever shows beside the word that it was written for, in the place and direction that it was written for, however the grid is changed or renumbered.
 10. A clue that a node has listed is never lost to a crash, the network or a change in the grid. It's listed exactly once, shown or set aside, until a later `clue` or `unclue` replaces it.
 11. A `clue` or an `unclue` never changes a letter or a block.
+12. A preview shows every letter that the node shows, in its place, and no other letter.
+13. A preview changes nothing: all else that a run prints is the same with it as without it.
 
 ## Other rules
 - A node's disk survives a crash, which loses only its memory. Losing a disk isn't simulated.
@@ -27,10 +29,11 @@ None.
 - White space in a script is what separates its words: a space, a tab, a carriage return or a form feed. So a `#` that directly follows a no-break space is a mistake.
 - A control character in a node's name or in a clue is printed as `�`. The invisible direction marks U+200E, U+200F and U+061C aren't printed.
 - `across` and `down` are written in lower case. Only the word after `type`'s letters is a direction, so `type ann 1 1 down` types DOWN across.
-- A `clue` line has no comment, so a `#` before its TEXT is a mistake. `unclue` and `entries` lines may have one.
+- A `clue` line has no comment, so a `#` before its TEXT is a mistake. `unclue`, `entries` and `preview` lines may have one.
 - A clue's NUMBER may have a `+` or leading zeros, as a row may. However large it is, it isn't badly written: the run stops at that line, for want of such an entry.
 - An `unclue` whose WORD runs off the grid is a mistake. One whose WORD is a single letter is accepted, though no clue can have that word.
-- A node that's down shows no grid. It's a mistake in a script to edit on it, to crash it again, to restart a node that's up, or to `settle` while the loss is 100%. The run stops at that line. Other mistakes in how a line is written are reported before anything is played.
+- A preview draws a square as `#` if neither it nor its opposite shows a letter. An erased or covered letter doesn't count. Its last line counts every `#`, real blocks included, and then all squares, with no commas.
+- A node that's down shows no grid. It's a mistake in a script to edit on it, to list or preview it, to crash it again, to restart a node that's up, or to `settle` while the loss is 100%. The run stops at that line. Other mistakes in how a line is written are reported before anything is played.
 - Messages are still lost, delayed and repeated during `settle`. So `random --loss 100` turns the loss off before it settles.
 - A `settle` never waits forever for nodes that won't go quiet. That would be a bug in the program, so the run stops with a panic (exit code 101).
 - A message's fate is decided when it's due to arrive, and each copy of a repeated one has its own delay and fate. A new `split` replaces the last one.
