@@ -222,6 +222,19 @@ pub fn Grid.lines(self) -> List<Text> {
   lines
 }
 
+// Like `lines`, but with the unused squares black. An empty square that's opposite a letter stays
+// empty, since a block there would have to cover that letter or break the symmetry.
+pub fn Grid.preview(self) -> List<Text> {
+  (rows, columns) = (@dimensions.rows, @dimensions.columns)
+  picture = @picture()
+  List.filled_by(rows, row => {
+    line_of(List.filled_by(columns, column => {
+      (content, opposite) = (picture[row][column], picture[rows - 1 - row][columns - 1 - column])
+      if content is :empty and opposite is :empty { :black } else { content }
+    }))
+  })
+}
+
 fn line_of(contents: [Content]) -> Text {
   claim result.size == max(2 * contents.size - 1, 0)
   claim every column, content in contents { content.is_printed_at(result, 2 * column) }

@@ -48,6 +48,26 @@ test "erasing a letter neither clears a block nor brings back one that the lette
     == ". . ./. . ./. . ."
 }
 
+fn previewed(changes: [Edit]) -> Text {
+  var grid = Grid(Dimensions { rows: 3, columns: 3 })
+  for change in changes { _ = grid.merge(change) }
+  grid.preview().join("/")
+}
+
+test "in a preview, a square is black unless it or its opposite shows a letter" {
+  expect previewed([]) == "# # #/# # #/# # #"
+  expect previewed([at(1, 1, 1, :write('A'))]) == "# # #/# A #/# # #"
+  expect previewed([at(1, 0, 1, :write('A'))]) == "# A #/# # #/# . #"
+  expect previewed([at(1, 0, 0, :write('A')), at(2, 2, 2, :write('B'))]) == "A # #/# # #/# # B"
+}
+
+test "in a preview, a letter that's erased or covered counts as none" {
+  typed: List<Edit> = [at(1, 0, 0, :write('A')), at(2, 2, 2, :write('B'))]
+  expect previewed(typed + [at(3, 0, 0, :block)]) == "# # #/# # #/# # #"
+  expect previewed(typed + [at(3, 0, 0, :erase)]) == ". # #/# # #/# # B"
+  expect previewed(typed + [at(3, 0, 0, :erase), at(4, 2, 2, :erase)]) == "# # #/# # #/# # #"
+}
+
 fn set_clue(word: Str, text: Text?, direction: Direction = :across) -> Action {
   :set_clue(Frozen.of(ClueChange { direction, word, text }))
 }
@@ -96,5 +116,7 @@ test "in any order, with repeats, a grid shows what the model does" (
     expect grid.lines() == model.expected_lines(rows, columns, seen)
     expect grid.all_clues() == model.expected_clues(seen)
     expect model.is_symmetric(grid.lines())
+    expect grid.preview() == model.expected_preview(rows, columns, seen)
+    expect model.is_symmetric(grid.preview())
   }
 }

@@ -29,6 +29,18 @@ pub fn expected_lines(rows: Int, columns: Int, history: [Edit]) -> List<Text> {
   symbols.map(line => line.join(" "))
 }
 
+// The rows of a preview: every square without a letter is black, unless a letter is opposite it.
+pub fn expected_preview(rows: Int, columns: Int, history: [Edit]) -> List<Text> {
+  shown = expected_lines(rows, columns, history).join("\n")
+  turned = shown.bytes.reversed()
+  var preview = ""
+  for at, byte in shown.bytes {
+    preview.push_char(if byte == '.' and not turned[at].is_letter() { '#' } else { Char(byte) })
+  }
+
+  preview.lines().map(line => "{line}")
+}
+
 // Every clue, whether it's shown or set aside. Expects the stamps to be different.
 pub fn expected_clues(history: [Edit]) -> Map<Answer, Text> {
   var clues = Map<Answer, Text>()
