@@ -42,6 +42,7 @@ a line's first `#` directly follows anything else, as in `CAT#DOG`, the line is 
 | `settle` | Heals, restarts what's down, and waits until the nodes have nothing more to say |
 | `show` | Prints every node's grid, with `#` for a block and `.` for an empty square |
 | `entries NODE` | Prints that node's numbered entries and their clues, and then the clues that are set aside |
+| `preview NODE` | Prints that node's grid with its unused squares black, and counts the `#`. It changes nothing |
 
 ## Entries and clues
 An entry is a run of two or more white squares, across or down, with a block or an edge at each end.
@@ -50,6 +51,11 @@ The squares that begin entries are numbered from 1 in reading order.
 A clue belongs to its first square, its direction and its word, never to its number. It shows while
 the entry there is exactly that word. Otherwise it's *set aside*, and it returns when that entry does.
 [examples/clues.txt](examples/clues.txt) takes two people through all of this.
+
+## Previews
+A preview shows how a lattice would look in print, without blocking its gaps. Like every grid, it's
+symmetric, so an empty square that's opposite a letter stays a `.`, and isn't counted as black. `CAT`
+at the start of a 1 by 5 grid previews as `C A T . .`, and in the middle as `# C A T #`.
 
 ## How it works
 - **Order** (src/stamps.stet, src/edits.stet). Each edit is stamped by a hybrid logical clock: a

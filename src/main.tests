@@ -426,3 +426,193 @@ test "the example of clues ends with a fully clued puzzle, and nothing set aside
     expect result.stdout.ends_with("3 down at 1,3 BET: Wager\nClued: 6 of 6.\n\n")
   })
 }
+
+test "a preview draws a lattice's gaps as blocks" with scenarios {
+  input = """
+    grid 5 5
+    nodes ann
+    type ann 1 1 CRANE
+    type ann 3 1 OLIVE
+    type ann 5 1 SEEDS
+    type ann 1 1 CROPS down
+    type ann 1 3 ALIKE down
+    type ann 1 5 EVENS down
+    preview ann # how it would print
+    """
+  stdout = """
+    Preview on ann at 0s:
+    C R A N E
+    R # L # V
+    O L I V E
+    P # K # N
+    S E E D S
+    Black: 4 of 25.
+
+
+    """
+  with_tool(() => {
+    expect run_command("play -", input: input) == CommandResult { stdout }
+  })
+}
+
+test "a preview hides covered letters, and blackens erased ones" with scenarios {
+  input = """
+    grid 1 5
+    nodes ann
+    type ann 1 1 CRANE
+    block ann 1 5
+    preview ann
+    erase ann 1 3
+    preview ann
+    clear ann 1 1
+    preview ann
+    """
+  stdout = """
+    Preview on ann at 0s:
+    # R A N #
+    Black: 2 of 5.
+
+    Preview on ann at 0s:
+    # R # N #
+    Black: 3 of 5.
+
+    Preview on ann at 0s:
+    C R # N E
+    Black: 1 of 5.
+
+
+    """
+  with_tool(() => {
+    expect run_command("play -", input: input) == CommandResult { stdout }
+  })
+}
+
+test "a preview is of that node's own copy, at that moment" with scenarios {
+  input = """
+    grid 3 3
+    nodes ann bob
+    split ann
+    type ann 2 1 CAT
+    preview bob
+    type bob 1 2 BAD down
+    wait 1s
+    preview ann
+    preview bob
+    heal
+    wait 2s
+    preview ann
+    """
+  stdout = """
+    Preview on bob at 0s:
+    # # #
+    # # #
+    # # #
+    Black: 9 of 9.
+
+    Preview on ann at 1s:
+    # # #
+    C A T
+    # # #
+    Black: 6 of 9.
+
+    Preview on bob at 1s:
+    # B #
+    # A #
+    # D #
+    Black: 6 of 9.
+
+    Preview on ann at 3s:
+    # B #
+    C A T
+    # D #
+    Black: 4 of 9.
+
+
+    """
+  with_tool(() => {
+    expect run_command("play -", input: input) == CommandResult { stdout }
+  })
+}
+
+test "a preview isn't traced or counted, and leaves the entries alone" with scenarios {
+  input = """
+    grid 3 2
+    nodes ann
+    type ann 2 1 OX
+    clue ann 3 across Yoked beast
+    preview ann
+    settle
+    show
+    entries ann
+    """
+  stdout = """
+           0s  ann types O at 2,1, stamped 0s+0
+           0s  ann types X at 2,2, stamped 0s+1
+           0s  ann clues OX across at 2,1, stamped 0s+2
+    Preview on ann at 0s:
+    # #
+    O X
+    # #
+    Black: 4 of 6.
+
+    Settled at 0s, and all copies are identical.
+    So far: 3 edits, 0 crashes, 0 messages sent, 0 repeated, 0 dropped.
+
+    At 0s:
+    ann
+    . .
+    O X
+    . .
+
+    Entries on ann at 0s:
+    1 across at 1,1 ..
+    3 across at 2,1 OX: Yoked beast
+    4 across at 3,1 ..
+    1 down at 1,1 .O.
+    2 down at 1,2 .X.
+    Clued: 1 of 5.
+
+
+    """
+  with_tool(() => {
+    expect run_command("--trace play -", input: input) == CommandResult { stdout }
+  })
+}
+
+test "a preview on a node that's down stops the run" with scenarios {
+  input = """
+    grid 1 1
+    nodes ann bob
+    type bob 1 1 A
+    crash bob
+    preview ann
+    restart bob
+    preview bob
+    crash bob
+    preview bob
+    preview ann
+    """
+  stdout = """
+    Preview on ann at 0s:
+    #
+    Black: 1 of 1.
+
+    Preview on bob at 0s:
+    A
+    Black: 0 of 1.
+
+
+    """
+  with_tool(() => {
+    expect run_command("play -", input: input)
+      == CommandResult { stdout, exit_code: 1, stderr: "crossword: line 9: that node is down\n" }
+  })
+}
+
+test "a badly written preview is refused before anything is played" with scenarios {
+  input = "grid 2 2\nnodes ann bob\npreview ann\npreview ann bob\n"
+  with_tool(() => {
+    expect run_command("play -", input: input)
+      == CommandResult { exit_code: 1, stderr: "crossword: line 4: expected `preview NODE`\n" }
+  })
+}

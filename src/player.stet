@@ -17,6 +17,7 @@ pub fn play<E>(script: Script, is_traced: Bool, print: fn(Str) fails E) {
       match command {
         :show => print(grids(simulation, names))
         :entries(id) => print(entry_list(simulation.grid(id), names[id], simulation.now))
+        :preview(id) => print(preview(simulation.grid(id), names[id], simulation.now))
         :step(step) => {
           simulation.run(step, (state, event) => if is_traced {
             print("{since_start(state.now).pad_start(9)}  {describe(event, names)}\n")
@@ -38,6 +39,12 @@ fn place(square: Square) -> Text { "{square.row + 1},{square.column + 1}" }
 fn grids(simulation: Simulation, names: [Text]) -> Text {
   shown = Display(simulation.cluster, names)
   "At {since_start(simulation.now)}:\n{shown.heading}\n{shown.rows.join("\n")}\n\n"
+}
+
+fn preview(grid: Grid, name: Str, now: Moment) -> Text {
+  drawn = grid.preview().join("\n")
+  squares = grid.dimensions.rows * grid.dimensions.columns
+  "Preview on {name} at {since_start(now)}:\n{drawn}\nBlack: {drawn.count("#")} of {squares}.\n\n"
 }
 
 fn entry_list(grid: Grid, name: Str, now: Moment) -> Text {

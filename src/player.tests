@@ -275,3 +275,15 @@ test "as three people clue at once through any faults, each node lists what the 
   expected = model.expected_list(2, 3, simulation.cluster.history)
   for id in 0..3 { expect simulation.list(id) == expected }
 }
+
+test "in a preview, an empty square that's opposite a letter is neither black nor counted" {
+  expect played("grid 1 5\nnodes ann\ntype ann 1 1 CAT\npreview ann")
+    == "Preview on ann at 0s:\nC A T . .\nBlack: 0 of 5.\n\n"
+  expect played("grid 2 3\nnodes ann\ntype ann 1 1 OX\npreview ann")
+    == "Preview on ann at 0s:\nO X #\n# . .\nBlack: 2 of 6.\n\n"
+}
+
+test "a preview has a safe name, the true time, and counts with no commas" {
+  lines = played("grid 40 30\nnodes \u{1b}\nclock \u{1b} 1h\nwait 90s\npreview \u{1b}").lines()
+  expect lines[0] == "Preview on \u{fffd} at 1m30s:" and lines[41] == "Black: 1200 of 1200."
+}

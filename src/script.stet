@@ -10,7 +10,7 @@ import ./stamps { NodeId }
 pub const max_side = 1000
 pub const max_nodes = 100
 
-pub type Command = show | entries(NodeId) | step(Step)
+pub type Command = show | entries(NodeId) | preview(NodeId) | step(Step)
 
 pub data Script {
   dimensions: Dimensions,
@@ -134,6 +134,7 @@ fn Script.parse_line(self, words: [Str]) -> List<Command> {
   match words {
     ["show"] => [:show]
     ["entries", name] => [:entries(@node(name))]
+    ["preview", name] => [:preview(@node(name))]
     ["type", name, row, column, word] =>
       @parse_typing(@node(name), @square(row, column), :across, word)
     ["type", name, row, column, word, direction] =>
@@ -216,7 +217,7 @@ fn usage(command: Str) -> Text {
   match command {
     "type" => "expected `type NODE ROW COLUMN LETTERS [across|down]`"
     "erase" | "block" | "clear" => "expected `{command} NODE ROW COLUMN`"
-    "crash" | "restart" | "entries" => "expected `{command} NODE`"
+    "crash" | "restart" | "entries" | "preview" => "expected `{command} NODE`"
     "clue" => "expected `clue NODE NUMBER across|down TEXT`"
     "unclue" => "expected `unclue NODE ROW COLUMN WORD across|down`"
     "clock" => "expected `clock NODE OFFSET`"

@@ -67,6 +67,8 @@ test mistake_in {
   header + "block ann 1"          => "3: expected `block NODE ROW COLUMN`"
   header + "block cy 1 1"         => "3: there's no node named cy"
   header + "entries cy"           => "3: there's no node named cy"
+  header + "preview cy"           => "3: there's no node named cy"
+  header + "preview"              => "3: expected `preview NODE`"
   header + "block ann 3 1"        => "3: there's no square at row 3, column 1"
   header + "block ann 1 0"        => "3: there's no square at row 1, column 0"
   header + "block ann 1 4"        => "3: there's no square at row 1, column 4"
@@ -114,6 +116,7 @@ test "a command with the wrong number of words says what it expects" {
     "heal",
     "show",
     "entries",
+    "preview",
     "unclue",
   )
   message = mistake_in("{header}{command} 1 2 3 4 5 6")
@@ -144,6 +147,7 @@ const every_command = """
   settle
   show
   entries ann
+  preview bob
   unclue bob 1 1 at down
   """
 
