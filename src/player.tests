@@ -1,6 +1,7 @@
 import random
 import unicode
 import ./edits { Action, ClueChange, Direction, Edit, Square }
+import ./generator { Settings }
 import ./grid { Dimensions }
 import ./model
 import ./script
@@ -286,4 +287,39 @@ test "in a preview, an empty square that's opposite a letter is neither black no
 test "a preview has a safe name, the true time, and counts with no commas" {
   lines = played("grid 40 30\nnodes \u{1b}\nclock \u{1b} 1h\nwait 90s\npreview \u{1b}").lines()
   expect lines[0] == "Preview on \u{fffd} at 1m30s:" and lines[41] == "Black: 1200 of 1200."
+}
+
+// Follows each line after `nodes` with a preview on every node that's up by then.
+fn with_previews(text: Str, names: [Text]) -> Text {
+  lines = text.lines()
+  var previewed = "{lines[0]}\n{lines[1]}\n", down = Set<Text>()
+  for line in lines[2..] {
+    match line.words().list() {
+      ["crash", name] => { down.add(name) }
+      ["restart", name] => { down.swap_remove(name) }
+      ["settle"] => down.clear()
+      else => {}
+    }
+
+    previewed.add("{line}\n")
+    for name in names {
+      if not down.has(name) { previewed.add("preview {name}\n") }
+    }
+  }
+
+  previewed
+}
+
+test "previews after every line of a faulty run change nothing else that it prints" (seed: u64) {
+  text = generator.generate(Settings { seed, rows: 3, columns: 4, edits: 15, crashes: 20 })
+  plain = script.parse(text)
+  previewed = with_previews(text, plain.names)
+
+  var rest = "", previews = 0
+  play(script.parse(previewed), true, lines => {
+    if lines.starts_with("Preview on ") { previews += 1 } else { rest.add(lines) }
+  })
+
+  expect rest == traced(plain)
+  expect previews > 0 and previews == previewed.count("preview ")
 }

@@ -41,3 +41,14 @@ settle
 entries bob
 END
 grep -qx "2003 across at 1000,1 $word: Scream" out || { echo "the longest word lost its clue"; exit 1; }
+
+# The largest grid is previewed, on the last of the most nodes.
+"$PROGRAM" play - > out <<END
+grid 1000 1000
+nodes $(seq -s ' ' 100)
+type 1 1 1 OX
+settle
+preview 100
+END
+grep -qx 'Black: 999996 of 1000000.' out || { echo "the largest preview has the wrong count"; exit 1; }
+[ "$(grep -cx '[#OX. ]\{1999\}' out)" -eq 1000 ] || { echo "the largest preview lost a row"; exit 1; }
