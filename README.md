@@ -108,6 +108,13 @@ repeated and reordered messages, crashes and restarts.
 - That's proved of the list before it's put into words. Its order and its wording are only tested, and
   so is that `clue` picks the entry with the given number, and refuses one with an empty square.
 
+**Previews** (src/grid.stet)
+- A preview's rows have every letter that the node shows, in its place, and no other letter. Every
+  other square is a `#`, or a `.` if a letter is opposite it. There's one space between squares.
+- Every real block is a `#`, and each `#` lands on a `#` when the rows are turned halfway around.
+- That's proved of the rows before they're joined and printed. The heading and the count are only
+  tested, and so is that `preview` picks the right node, and changes nothing else that a run prints.
+
 **Catching up** (src/proofs/catching_up.stet). An *exchange* is the offer that a node sends a peer
 when its timer fires, and the receipt for it.
 - If that offer arrives, however late and whatever happens meanwhile, the peer has merged every edit

@@ -225,6 +225,40 @@ pub fn Grid.lines(self) -> List<Text> {
 // Like `lines`, but with the unused squares black. An empty square that's opposite a letter stays
 // empty, since a block there would have to cover that letter or break the symmetry.
 pub fn Grid.preview(self) -> List<Text> {
+  spec height = @dimensions.rows
+  spec width = @dimensions.columns
+  claim result.size == height and every line in result {
+    line.size == 2 * width - 1 and every at, byte in line.bytes { at % 2 == 0 or byte == ' ' }
+  }
+
+  // Every letter that's shown is in its place. Any other square is a #, unless it faces a letter.
+  claim every row in 0..height {
+    every column in 0..width {
+      content = @content(Square { row, column })
+      opposite = @content(Square { row: height - 1 - row, column: width - 1 - column })
+      if content is :letter(_) {
+        content.is_printed_at(result[row], 2 * column)
+      } else {
+        result[row][2 * column] == if opposite is :letter(_) { '.' } else { '#' }
+      }
+    }
+  }
+
+  // Turn it halfway around, and each # lands on a #.
+  claim every row in 0..height {
+    every column in 0..width {
+      (result[row][2 * column] == '#')
+        == (result[height - 1 - row][2 * (width - 1 - column)] == '#')
+    }
+  }
+
+  // No real block is drawn as open.
+  claim every row in 0..height {
+    every column in 0..width {
+      if @is_black(Square { row, column }) { result[row][2 * column] == '#' }
+    }
+  }
+
   (rows, columns) = (@dimensions.rows, @dimensions.columns)
   picture = @picture()
   List.filled_by(rows, row => {
