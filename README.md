@@ -78,7 +78,8 @@ at the start of a 1 by 5 grid previews as `C A T . .`, and in the middle as `# C
 
 ## What's proved
 These hold for any number of nodes, any size of grid, any clock readings, and any run of lost,
-repeated and reordered messages, crashes and restarts.
+repeated and reordered messages, crashes and restarts. A node *has* an edit once it has merged that
+edit, or later ones that replace it. Copies are *identical* if their squares and their clues are.
 
 **Symmetry**
 - In every grid that a node shows, blocks land on blocks when it's turned halfway around.
@@ -90,54 +91,58 @@ repeated and reordered messages, crashes and restarts.
   its opposite is later than every letter typed and block cleared on either. Any other square shows
   its latest letter, unless that was erased.
 - No two edits have the same stamp, so the stamps alone say which of two edits is later.
-- A new edit sorts after every edit that its node has merged, even before a restart, and shows on
-  that node at once.
+- A new edit sorts after every edit that its node has, including those from before a restart. It
+  shows on that node at once.
 - A new edit's stamp has the time on its node's clock, or the latest time among the edits that the
-  node has merged, whichever is later. So a stamp's time is always one that some clock has shown.
+  node has, whichever is later. So a stamp's time is always one that some clock has shown.
 - A node never forgets an edit, unless a later one replaces it, and a restart doesn't change its grid.
   It does forget its receipts, and so has its whole grid to offer again.
 
 **Clues** (src/entries.stet, src/proofs/)
-- A square, direction and word has a clue exactly if the latest `clue` or `unclue` for it that the
-  node has merged gave it that one. No other edit changes it, and these change no letter or block.
-- Through any run, a node keeps each clue that it has had, until it has a later `clue` or `unclue`
-  for the same square, direction and word. Where copies are called identical below, their clues are too.
+- For each square, direction and word, the latest `clue` or `unclue` that a node has decides its clue.
+  No other edit changes that clue, and a `clue` or an `unclue` changes no letter or block.
+- A node never loses a clue, until it has a later `clue` or `unclue` for the same square, direction
+  and word.
 - A node's list has each entry of its grid once, and nothing else as an entry. Each has its number in
   reading order, and the clue for just that square, direction and word, if there is one.
 - The clues that are set aside are exactly the rest. So each clue is listed once, shown or set aside.
-- That's proved of the list before it's put into words. Its order and its wording are only tested, and
-  so is that `clue` picks the entry with the given number, and refuses one with an empty square.
+- The list's order is only tested. So is that `clue` picks the entry with the given number, and
+  refuses one with an empty square.
 
 **Previews** (src/grid.stet)
 - A preview's rows have every letter that the node shows, in its place, and no other letter. Every
   other square is a `#`, or a `.` if a letter is opposite it. There's one space between squares.
 - Every real block is a `#`, and each `#` lands on a `#` when the rows are turned halfway around.
-- That's proved of the rows before they're joined and printed. The heading and the count are only
-  tested, and so is that `preview` picks the right node, and changes nothing else that a run prints.
+- That a preview changes nothing else that a run prints is only tested.
 
 **Catching up** (src/proofs/catching_up.stet). An *exchange* is the offer that a node sends a peer
 when its timer fires, and the receipt for it.
-- If that offer arrives, however late and whatever happens meanwhile, the peer has merged every edit
-  that the node had when it sent it. If the node sends it no offer, the peer has them already.
+- If that offer arrives, however late and whatever happens meanwhile, the peer has every edit that
+  the node had when it sent it. If the node has nothing to offer, the peer has them already.
 - Once every node has every edit, one exchange that gets through ends the node's offers to that
   peer. Only a new edit or a restart can undo that.
 - So from any state with all nodes up, a round of one exchange from each node to each other makes
   all copies identical, and after a second round no node has anything left to offer.
-- Whenever all nodes are up and none has anything left to offer, each has merged every edit that was
-  ever made and no others, so all copies are identical.
+- Whenever all nodes are up and none has anything left to offer, each has every edit that was ever
+  made and no others, so all copies are identical.
 
 **Reading a script** (src/script.stet)
-- Removing a line's comment cuts only from a `#` that begins the line or follows white space, and
-  refuses the line exactly if its first `#` follows anything else. That this is done to every line
-  but a `clue`, and that every remaining word is used, are only tested.
-- No script that's accepted has more than 1000 rows, 1000 columns or 100 nodes. That one within the
-  limits is accepted is only tested, and so is the check on `random`'s options.
+- A comment starts only at a `#` that begins the line or follows white space. A line whose first `#`
+  follows anything else is refused. That this rule is applied to every line but a `clue`, and that
+  every word before the comment is used, are only tested.
+- Reading a script never gives a run of more than 1000 rows, 1000 columns or 100 nodes. That a larger
+  script is refused and not cut down, and that one within the limits is accepted, are only tested.
+  So is the check on `random`'s options.
 
 **Where the proofs stop**
-- A round is proved with its exchanges one after another, and no edits or crashes among them. For
-  exchanges that overlap, as the simulation's do, what's proved is the two rules on a single exchange.
-- They don't say that a timer ever fires, or that a message ever gets through.
-- They take it that a disk keeps all that was saved, and that no message is altered or forged.
+- They cover a node's rules, and the rows and lists that are made from its grid. That each line of a
+  script makes the right edit, or prints the right node's grid, is only tested. So are the headings,
+  the counts, the wording of a list, and the printing itself.
+- In a round, the exchanges come one after another, with no edits or crashes among them. The
+  simulation's exchanges overlap, so the rule on rounds doesn't cover them, though the others do.
+- The proofs don't say that a timer ever fires, or that a message ever gets through.
+- They take it that a crash never cuts a save short, that a disk keeps all that was saved, and that no
+  message is altered or forged.
 - They say nothing of a step that panics or runs out of memory.
 
 ## What's checked at run time
@@ -152,7 +157,9 @@ when its timer fires, and the receipt for it.
   lost or cut off.
 - That it loses, delays and repeats messages, splits the network and sets clocks as it's told to.
 - The rest of reading a script, making one up, traces and exit codes.
-- The names above the grids, and joining and printing the rows once they're laid out.
 
-The tests compare random runs with a plain model after every event. A run of 300,000 edits on five
-nodes takes about 10 seconds. Traffic grows with the square of the number of nodes.
+The tests compare random runs with a plain model after every event. On the default 7 by 7 grid, a
+`random` run of 300,000 edits on five nodes takes under 10 seconds. Each restart offers the whole
+grid, so on a 1000 by 1000 grid, 100,000 edits on three nodes take over 5 minutes. Traffic grows with
+the square of the number of nodes, and so can memory: filling a 50 by 50 grid on 100 nodes, with no
+`wait`, takes 4.5 GB.
