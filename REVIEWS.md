@@ -37,3 +37,47 @@ which are listed for the owner, since each comes from a design that README.md de
 
 A fast clock's lasting effect, and the cost of a long `wait` with a node down (9 seconds for a day),
 are as README.md says, and the owner has already decided both.
+
+## 2027-01-06, a second look, at 2cc3769
+**One bug, of speed, on giant grids only.** There was no wrong answer, lost edit or panic.
+
+### Bug: settling often on a large grid takes minutes where seconds would do
+This fills the largest grid on three nodes, with no faults, and settles after each row:
+
+    word=$(printf '%01000d' 0 | tr 0 A)
+    { echo 'grid 1000 1000'; echo 'nodes ann bob cy'
+      for row in $(seq 1000); do echo "type ann $row 1 $word"; echo settle; done
+      echo settle; echo show; } | tmp/main play -
+
+- **The right answer** is to finish in seconds. With `wait 1s` in place of the loop's `settle`, it
+  takes 4 seconds, for the same 1,000,000 edits, 4,004,000 messages and final grids. The size is within
+  the limits, and README.md's costs don't include this one.
+- **The program** took 286 seconds.
+- It needs no edits: 20 `settle` lines on an empty 1000 by 1000 grid with 100 nodes take 18 seconds.
+  There, typing CAT on 100 rows takes 202 seconds with `settle` after each, and 3 with `wait 1s`.
+- Ordinary puzzles don't suffer. The script above takes 5 seconds at 300 by 300, and 4 ms at 21 by 21.
+
+### Tried, on the built program
+- The last review's model was given the stamps, and checked the end. Mine worked out the whole output
+  by itself: stamps, messages, retries, counts, and each `show` and `entries` on the way. All 4,000
+  scripts matched, on 1 to 6 nodes with clues, crashes, splits and wrong clocks. To be predictable, they
+  had no delay, and loss and repeats of 0 or 100%.
+- The tickets' promise that old runs print the same: 600 traced `random` runs matched the builds from
+  before each of the last three tickets, and matched their own scripts when replayed.
+- Nodes caught up within three times the delay plus 100 ms in all of 1,500 faulty runs. Measured loss
+  and repeats were within 0.1 of the percentage asked for.
+- Every Unicode character in a clue. Besides what NOTES.md lists, U+2028, U+2029, the direction
+  overrides, embeddings and isolates, and the private U+10FE80 to U+10FEFF print as `�`.
+- 6,000 garbled copies of the examples: each ran, or gave one message with a line number and exit code 1.
+- Closed input and output, a full disk, a pipe as the file, and a file name that isn't UTF-8.
+- Each under 5 seconds: 500,000 edits to one square, a 1 MB clue on 100 nodes, 99,999 clues set aside,
+  10,000 changes of delay with messages on their way, and 100,000 small edits after a large burst.
+
+### For the owner to decide
+The five questions above are still open. These two follow the rules as written, but could hurt a user.
+
+6. **Should a lone carriage return be refused?** NOTES.md makes it white space, though many editors show
+   it as a new line. So `clue ann 1 across Pet<CR>block ann 1 1` gives the clue `Pet block ann 1 1`, and
+   `# hi<CR>type ann 1 1 CAT` types nothing. Both exit with 0.
+7. **Should an `unclue` that matches no clue say so?** With CAT clued, `unclue ann 1 1 COT across` exits
+   with 0 and leaves the clue. Its ticket has it accepted, so a misspelled word gets no warning.
