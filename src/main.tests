@@ -616,3 +616,19 @@ test "a badly written preview is refused before anything is played" with scenari
       == CommandResult { exit_code: 1, stderr: "crossword: line 4: expected `preview NODE`\n" }
   })
 }
+
+const lone_return = "text follows a carriage return, but only a line feed ends a line"
+
+test "a command after a lone carriage return is refused before anything is played" with scenarios {
+  clued = "grid 1 3\r\nnodes ann\r\ntype ann 1 1 CAT\r\nentries ann\r\nclue ann 1 across Pet"
+  (input, line) = each(
+    ("grid 1 3\nnodes ann\npreview ann\n# hi\rtype ann 1 1 CAT\npreview ann\n", 4),
+    ("{clued}\r  block ann 1 1\r\nentries ann\r\n", 5),
+    ("grid 1 3\rnodes ann\rtype ann 1 1 CAT\rshow\r", 1),
+    ("grid 1 3\nnodes ann\rsettle\n", 2),
+  )
+  stderr = "crossword: line {line}: {lone_return}\n"
+  with_tool(() => {
+    expect run_command("play -", input: input) == CommandResult { exit_code: 1, stderr }
+  })
+}
