@@ -33,6 +33,11 @@ pub fn parse(text: Str) -> Script {
       and result.names.size <= 100
   }
 
+  // Nor is anything after a carriage return played, or skipped as a comment.
+  claim if succeeds {
+    every line in text.lines() { not has_text_after_return(line) }
+  }
+
   var dimensions: Dimensions? = none, script: Script? = none
   lines = text.lines()
   for index, line in lines {
@@ -59,6 +64,12 @@ pub fn parse(text: Str) -> Script {
   script else fail Mistake {
     line_number: lines.size + 1,
     message: "a script has to begin with `grid` and `nodes`",
+  }
+}
+
+spec fn has_text_after_return(line: [u8]) -> Bool {
+  any later in 0..line.size {
+    not line[later].is_space() and any earlier in 0..later { line[earlier] == '\r' }
   }
 }
 

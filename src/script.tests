@@ -183,6 +183,26 @@ test "no character that's added to the end of a command is ignored, but white sp
 
 expect mistake_in(every_command) == "none"
 
+const lone_return = "text follows a carriage return, but only a line feed ends a line"
+
+test "a carriage return anywhere in any line is refused, unless only white space follows it" {
+  ending = each("", " \t\r\u{c}", " # a remark", "#", "\u{a0}", "\u{b}")
+  lines = every_command.lines()
+  for index, command in lines + ["clue ann 1 across C# #1", "# hi", "jump"] {
+    (line, place) = ("{command}{ending}", min(index, lines.size - 1))
+    plain = with_line(place, line)
+    for at in 0..=command.size {
+      broken = with_line(place, "{line[..at]}\r{line[at..]}")
+      if line[at..].bytes.all(byte => " \t\r\u{c}".bytes.has(byte)) {
+        expect mistake_in(broken) == mistake_in(plain)
+        if mistake_in(plain) == "none" { expect parse(broken) == parse(plain) }
+      } else {
+        expect mistake_in(broken) == "{place + 1}: {lone_return}"
+      }
+    }
+  }
+}
+
 // Around the limits, or anywhere up to 2^64.
 type Length = near(Near) | far(u64)
 type Near = Int where 1 <= it <= 1100
