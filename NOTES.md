@@ -17,6 +17,7 @@
 11. A `clue` or an `unclue` never changes a letter or a block.
 12. A preview shows every letter that the node shows, in its place, and no other letter.
 13. A preview changes nothing: all else that a run prints is the same with it as without it.
+14. Nothing that follows a carriage return on its line is ever played, or skipped as a comment. Unless it's all white space, the script is refused.
 
 ## Other rules
 - A node's disk survives a crash, which loses only its memory. Losing a disk isn't simulated.
@@ -26,7 +27,7 @@
 - A node that's up accepts any edit, even one that changes nothing that it shows. So typing on a block clears it and its opposite, and clearing a white square beats an earlier block that hasn't arrived yet.
 - Erasing never places or clears a block. On a block, it removes the covered letter.
 - A grid may be any rectangle, and starts empty. Lower-case letters are typed as capitals.
-- White space in a script is what separates its words: a space, a tab, a carriage return or a form feed. So a `#` that directly follows a no-break space is a mistake.
+- White space in a script is a space, a tab, a form feed or a carriage return. So a no-break space is a mistake directly before a comment's `#`, or after a carriage return.
 - A control character in a node's name or in a clue is printed as `�`. The invisible direction marks U+200E, U+200F and U+061C aren't printed.
 - `across` and `down` are written in lower case. Only the word after `type`'s letters is a direction, so `type ann 1 1 down` types DOWN across.
 - A `clue` line has no comment, so a `#` before its TEXT is a mistake. `unclue`, `entries` and `preview` lines may have one.

@@ -25,6 +25,9 @@ A `#` at the start of a line or after white space starts a comment, which may ha
 a line's first `#` directly follows anything else, as in `CAT#DOG`, the line is a mistake. But a
 `clue` line has no comment: its TEXT is all the rest, with each run of white space made one space.
 
+Only a line feed ends a line, and CR LF is fine. A carriage return that's followed on its line by
+anything but white space is a mistake, even in a comment or a clue.
+
 | Command | What it does |
 |-|-|
 | `type NODE ROW COLUMN LETTERS [across\|down]` | Types letters from A to Z, going across unless it says `down` |
@@ -130,6 +133,8 @@ when its timer fires, and the receipt for it.
 - A comment starts only at a `#` that begins the line or follows white space. A line whose first `#`
   follows anything else is refused. That this rule is applied to every line but a `clue`, and that
   every word before the comment is used, are only tested.
+- A script is refused if any of its lines has a carriage return with anything but white space after
+  it. The message, and that other carriage returns change nothing, are only tested.
 - Reading a script never gives a run of more than 1000 rows, 1000 columns or 100 nodes. That a larger
   script is refused and not cut down, and that one within the limits is accepted, are only tested.
   So is the check on `random`'s options.

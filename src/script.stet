@@ -46,7 +46,10 @@ pub fn parse(text: Str) -> Script {
       started.dimensions == dimensions and started.names.size <= max_nodes
     }
 
+    invariant every earlier in lines[..index] { not has_text_after_return(earlier) }
+
     {
+      refuse_lone_return(line)
       words = words_of(line)
       if words.is_empty() { continue }
       if edit script is some(started) {
@@ -70,6 +73,15 @@ pub fn parse(text: Str) -> Script {
 spec fn has_text_after_return(line: [u8]) -> Bool {
   any later in 0..line.size {
     not line[later].is_space() and any earlier in 0..later { line[earlier] == '\r' }
+  }
+}
+
+// Many editors show a carriage return as a new line, so what follows one looks like a command.
+fn refuse_lone_return(line: Str) {
+  claim fails == has_text_after_return(line)
+
+  if line.trim_end().has('\r') {
+    fail invalid("text follows a carriage return, but only a line feed ends a line")
   }
 }
 

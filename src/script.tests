@@ -11,7 +11,7 @@ test step_of {
   "block ann 1 2"                              => :make_edit(0, Square { row: 0, column: 1 }, :block)
   "clear ann 1 2"                              => :make_edit(0, Square { row: 0, column: 1 }, :clear)
   "clue bob 2 down Jersey"                     => :clue(1, 2, :down, "Jersey")
-  "\tclue ann +01 across  a \t\r\u{c}b\u{a0} " => :clue(0, 1, :across, "a b\u{a0}")
+  "\tclue ann +01 across  a \t\u{c}b\u{a0}\r " => :clue(0, 1, :across, "a b\u{a0}")
   "clue ann 1 across # C# #1"                  => :clue(0, 1, :across, "# C# #1")
   "crash bob"                                  => :crash(1)
   "restart bob"                                => :restart(1)
@@ -124,7 +124,7 @@ test "a command with the wrong number of words says what it expects" {
   expect mistake_in("{header}split") == "3: expected `split NODE...`"
 }
 
-// This has every command, and every kind of white space.
+// This has every command, and every kind of white space that can come between words.
 const every_command = """
   grid 2 3
   nodes ann bob
@@ -133,7 +133,7 @@ const every_command = """
   type bob 1 2 at down
   erase\tann 1 2
   block ann 1 2
-  clear ann\u{c}1\r2
+  clear ann\u{c}1 2
   crash bob
   restart bob
   clock bob -90s
@@ -160,8 +160,11 @@ fn with_line(index: Size, line: Str) -> Text {
 test "a # anywhere in any command either starts a comment or is refused" (remark: Text) {
   for index, line in every_command.lines() {
     for at in 0..=line.size {
-      marked = with_line(index, "{line[..at]}#{remark.replace("\n", "")}{line[at..]}")
-      if at == 0 or " \t\r\u{c}".bytes.has(line[at - 1]) {
+      rest = "{remark.replace("\n", "")}{line[at..]}"
+      marked = with_line(index, "{line[..at]}#{rest}")
+      if rest.cut('\r').1 is some(after) and after.words().count() > 0 {
+        expect mistake_in(marked) == "{index + 1}: {lone_return}"
+      } else if at == 0 or " \t\r\u{c}".bytes.has(line[at - 1]) {
         cut = with_line(index, "{line[..at]} ")
         expect mistake_in(marked) == mistake_in(cut)
         if mistake_in(cut) == "none" { expect parse(marked) == parse(cut) }
