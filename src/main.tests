@@ -632,3 +632,50 @@ test "a command after a lone carriage return is refused before anything is playe
     expect run_command("play -", input: input) == CommandResult { exit_code: 1, stderr }
   })
 }
+
+test "typing a direction with no word is refused before anything is played" with scenarios {
+  (input, line, word) = each(
+    ("grid 5 5\nnodes ann\ntype ann 1 1 CRANE\npreview ann\ntype ann 1 1 down\n", 5, "down"),
+    ("grid 1 6\nnodes ann\npreview ann\ntype ann 1 1 across # no word\n", 4, "across"),
+  )
+  message = "expected letters before `{word}`; if that's the word to type, write it in capitals"
+  with_tool(() => {
+    expect run_command("play -", input: input)
+      == CommandResult { exit_code: 1, stderr: "crossword: line {line}: {message}\n" }
+  })
+}
+
+test "DOWN and ACROSS can be typed, and white space may follow a carriage return" with scenarios {
+  input = """
+    grid 4 6\r
+    nodes ann\r\r
+    # all of this still runs\r \t
+    \r
+    type ann 1 1 DOWN\r
+    type ann 2 1 Down
+    type ann 3 1 down across
+    type ann 4 1 across across
+    type ann 1 6 down down
+    clue ann 6 down Soft feathers \r
+    entries ann\r
+    """
+  stdout = """
+    Entries on ann at 0s:
+    1 across at 1,1 DOWN.D
+    7 across at 2,1 DOWN.O
+    8 across at 3,1 DOWN.W
+    9 across at 4,1 ACROSN
+    1 down at 1,1 DDDA
+    2 down at 1,2 OOOC
+    3 down at 1,3 WWWR
+    4 down at 1,4 NNNO
+    5 down at 1,5 ...S
+    6 down at 1,6 DOWN: Soft feathers
+    Clued: 1 of 10.
+
+
+    """
+  with_tool(() => {
+    expect run_command("play -", input: input) == CommandResult { stdout }
+  })
+}
