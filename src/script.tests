@@ -206,6 +206,40 @@ test "a carriage return anywhere in any line is refused, unless only white space
   }
 }
 
+// On this grid, a direction that's misread as a word doesn't run off the edge.
+const roomy = "grid 9 9\nnodes ann bob\n"
+
+test "forgetting any word of any command is a mistake, unless that word is optional" {
+  for line in every_command.lines()[2..] + ["type ann 1 1 cat across", "clue ann 1 down Pet"] {
+    words = line.words().list()
+    for at in 0..words.size {
+      is_optional = (words[0] == "type" and at == 5) or (words[0] == "split" and at > 0)
+      shorter = (words[..at] + words[at + 1..]).join(" ")
+      expect (mistake_in(roomy + shorter) == "none") == (is_optional or shorter.is_empty())
+    }
+  }
+}
+
+test "a direction's name is typed just if it has a capital, or a direction follows it" {
+  name = each(Direction.all).name
+  capitals = each(0..1 << name.size)
+  direction = each("", "across", "down")
+
+  var word = ""
+  for at in 0..name.size {
+    letter = name[at..at + 1]
+    word.add(if ((capitals >> at) & 1) == 1 { letter.upper_ascii() } else { letter })
+  }
+
+  typing = "{roomy}type ann 1 1"
+  line = "{typing} {word} {direction} # down"
+  if capitals == 0 and direction.is_empty() {
+    expect mistake_in(line).starts_with("3: ") and mistake_in(line).contains("in capitals")
+  } else {
+    expect parse(line) == parse("{typing} {name.upper_ascii()} {direction}")
+  }
+}
+
 // Around the limits, or anywhere up to 2^64.
 type Length = near(Near) | far(u64)
 type Near = Int where 1 <= it <= 1100
