@@ -29,7 +29,7 @@
 - A grid may be any rectangle, and starts empty. Lower-case letters are typed as capitals.
 - White space in a script is a space, a tab, a form feed or a carriage return. So a no-break space is a mistake directly before a comment's `#`, or after a carriage return.
 - A control character in a node's name or in a clue is printed as `�`. The invisible direction marks U+200E, U+200F and U+061C aren't printed.
-- `across` and `down` are written in lower case. Only the word after `type`'s letters is a direction, so `type ann 1 1 down` types DOWN across.
+- A direction is written in lower case. A `type` line that has one in place of its letters is told to use capitals even if that word wouldn't fit, but a wrong node or square is reported first.
 - A `clue` line has no comment, so a `#` before its TEXT is a mistake. `unclue`, `entries` and `preview` lines may have one.
 - A clue's NUMBER may have a `+` or leading zeros, as a row may. However large it is, it isn't badly written: the run stops at that line, for want of such an entry.
 - An `unclue` whose WORD runs off the grid is a mistake. One whose WORD is a single letter is accepted, though no clue can have that word.

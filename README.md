@@ -47,6 +47,9 @@ anything but white space is a mistake, even in a comment or a clue.
 | `entries NODE` | Prints that node's numbered entries and their clues, and then the clues that are set aside |
 | `preview NODE` | Prints that node's grid with its unused squares black, and counts the `#`. It changes nothing |
 
+A `type` line whose LETTERS are just `across` or `down`, in lower case, with no direction after them,
+is a mistake, since its word may have been forgotten. `DOWN`, `Down` and `down across` all type DOWN.
+
 ## Entries and clues
 An entry is a run of two or more white squares, across or down, with a block or an edge at each end.
 The squares that begin entries are numbered from 1 in reading order.

@@ -158,8 +158,16 @@ fn Script.parse_line(self, words: [Str]) -> List<Command> {
     ["show"] => [:show]
     ["entries", name] => [:entries(@node(name))]
     ["preview", name] => [:preview(@node(name))]
-    ["type", name, row, column, word] =>
-      @parse_typing(@node(name), @square(row, column), :across, word)
+    ["type", name, row, column, word] => {
+      (id, first) = (@node(name), @square(row, column))
+      if Direction.from_name(word) is not none {
+        fail invalid(
+          "expected letters before `{word}`; if that's the word to type, write it in capitals"
+        )
+      }
+
+      @parse_typing(id, first, :across, word)
+    }
     ["type", name, row, column, word, direction] =>
       @parse_typing(@node(name), @square(row, column), parse_direction(direction), word)
     else => [:step(@parse_step(words))]

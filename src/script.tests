@@ -44,7 +44,7 @@ test "a word goes down only if another word after it says so" {
   ]
 
   typing = "grid 4 4\nnodes ann\ntype ann 1 1"
-  expect parse("{typing} down") == parse("{typing} DOWN across")
+  expect parse("{typing} Down") == parse("{typing} DOWN across")
 }
 
 fn mistake_in(text: Str) -> Text {
