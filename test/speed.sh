@@ -1,0 +1,31 @@
+#!/bin/sh
+# Runs the built program on long scripts for the largest grids. Each has many times as long as it
+# needs, and far less than it would take if every line looked at every square.
+set -eu
+
+# Plays standard input within this many seconds, and saves what it prints in the file out.
+play_within() {
+  cat > script
+  timeout "$1" "$PROGRAM" play script > out || { echo "$2: failed, or took over $1 s"; exit 1; }
+}
+
+expect_lines() {
+  [ "$(grep -c -- "$2" out)" -eq "$1" ] || { echo "expected $1 lines with '$2'"; exit 1; }
+}
+
+word=$(printf '%01000d' 0 | tr 0 A)
+{
+  echo 'grid 1000 1000'
+  echo 'nodes ann bob cy'
+  for row in $(seq 1000); do echo "type ann $row 1 $word"; echo settle; done
+} | play_within 60 'settling after each row'
+expect_lines 1000 'all copies are identical'
+expect_lines 1 '^So far: 1,000,000 edits, 0 crashes, 4,004,000 messages sent'
+
+{
+  echo 'grid 1000 1000'
+  echo "nodes $(seq -s ' ' -f 'n%g' 100)"
+  for _ in $(seq 20); do echo settle; done
+} | play_within 5 'settling an empty grid'
+expect_lines 20 '^Settled at 0s, and all copies are identical.$'
+expect_lines 20 '^So far: 0 edits, 0 crashes, 0 messages sent, 0 repeated, 0 dropped.$'
