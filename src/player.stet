@@ -68,6 +68,8 @@ fn describe_answer(answer: Answer, clue: Str?) -> Text {
 }
 
 fn verdict(simulation: Simulation) -> Text {
+  claim simulation.cluster.has_identical_copies()
+
   machines = simulation.cluster.machines
   first = machines[0].node.grid
   (picture, clues) = (first.picture(), first.all_clues())

@@ -29,3 +29,19 @@ expect_lines 1 '^So far: 1,000,000 edits, 0 crashes, 4,004,000 messages sent'
 } | play_within 5 'settling an empty grid'
 expect_lines 20 '^Settled at 0s, and all copies are identical.$'
 expect_lines 20 '^So far: 0 edits, 0 crashes, 0 messages sent, 0 repeated, 0 dropped.$'
+
+# No command that names a square or less costs more on a full grid, or as clue records pile up.
+{
+  echo 'grid 1000 1000'
+  echo 'nodes ann bob'
+  for row in $(seq 1000); do echo "type ann $row 1 $word"; echo 'wait 1s'; done
+  for row in $(seq 1000); do
+    for column in $(seq 20); do
+      at="$row $column"
+      printf '%s\n' "seed $row" 'loss 20' 'repeat 20' "delay ${column}ms" "clock bob ${row}s" \
+        'split ann' "block ann $at" "type bob $at B" "erase bob $at" "clear ann $at" \
+        "unclue bob $at AA across" heal 'wait 10ms' settle
+    done
+  done
+} | play_within 60 'small commands on a full grid'
+expect_lines 20000 'all copies are identical'

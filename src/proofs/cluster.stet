@@ -2,6 +2,16 @@
 // crashes.
 part of cluster
 
+// Whether all nodes have the same squares and the same clues.
+pub spec fn Cluster.has_identical_copies(self) -> Bool {
+  every a in @machines {
+    every b in @machines {
+      (every square: Square { a.node.grid.content(square) == b.node.grid.content(square) })
+        and every answer: Answer { a.node.grid.clue(answer) == b.node.grid.clue(answer) }
+    }
+  }
+}
+
 // Once no node has anything left to offer, each has merged every edit that was ever made.
 pub proof fn quiet_nodes_have_every_edit(cluster: Cluster, id: NodeId) {
   require cluster.is_quiet(), id < cluster.machines.size
