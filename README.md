@@ -131,6 +131,8 @@ when its timer fires, and the receipt for it.
   all copies identical, and after a second round no node has anything left to offer.
 - Whenever all nodes are up and none has anything left to offer, each has every edit that was ever
   made and no others, so all copies are identical.
+- So `settle` says that all copies are identical only when they are (`verdict` in src/player.stet). It
+  checks that every node is up and has nothing left to offer, and this proof makes sure of the rest.
 
 **Reading a script** (src/script.stet)
 - A comment starts only at a `#` that begins the line or follows white space. A line whose first `#`
@@ -156,7 +158,8 @@ when its timer fires, and the receipt for it.
 ## What's checked at run time
 - A `settle` panics if the nodes aren't quiet after 100 times as many retries as its loss should
   need. That limit counts on simulated time moving on, which is only tested.
-- After a `settle`, the run panics unless every node is quiet and all copies are identical, clues too.
+- After a `settle`, the run panics unless every node is up and quiet. It compares no squares or clues,
+  so that check takes no longer on a large grid.
 
 ## What's only tested
 - That the simulation keeps a timer set for each node that has something to offer, and carries

@@ -1,5 +1,6 @@
 // Plays a script on a simulation, and puts what happens into words.
 import time
+import ./cluster { quiet_nodes_agree }
 import ./display { Display, printable }
 import ./edits { Answer, Edit, Square }
 import ./entries { list_entries, list_set_aside }
@@ -70,14 +71,9 @@ fn describe_answer(answer: Answer, clue: Str?) -> Text {
 fn verdict(simulation: Simulation) -> Text {
   claim simulation.cluster.has_identical_copies()
 
-  machines = simulation.cluster.machines
-  first = machines[0].node.grid
-  (picture, clues) = (first.picture(), first.all_clues())
-  if not simulation.cluster.is_quiet()
-      or machines.any(machine => machine.node.grid.picture() != picture)
-      or machines.any(machine => machine.node.grid.all_clues() != clues) {
-    panic("the nodes settled without agreeing")
-  }
+  // Quiet nodes are proved to agree, so there's no need to compare their squares and clues.
+  if not simulation.cluster.is_quiet() { panic("the nodes settled without going quiet") }
+  proof quiet_nodes_agree(simulation.cluster)
 
   counts = simulation.counts
   totals: List<Text> = [

@@ -39,24 +39,26 @@ pub proof fn caught_up_nodes_agree(cluster: Cluster, a: NodeId, b: NodeId, squar
 }
 
 // So do quiet nodes.
-pub proof fn quiet_nodes_agree(cluster: Cluster, a: NodeId, b: NodeId, square: Square) {
-  require cluster.is_quiet(), a < cluster.machines.size, b < cluster.machines.size
-  require cluster.dimensions.has(square)
+pub proof fn quiet_nodes_agree(cluster: Cluster) {
+  require cluster.is_quiet()
 
-  claim cluster.machines[a].node.grid.content(square)
-    == cluster.machines[b].node.grid.content(square)
-  claim every answer: Answer {
-    cluster.machines[a].node.grid.clue(answer) == cluster.machines[b].node.grid.clue(answer)
+  claim cluster.has_identical_copies()
+
+  // They have all merged the same edits.
+  prove every id, machine in cluster.machines {
+    machine.node.grid.is_merge_of(cluster.history)
+  } by {
+    quiet_nodes_have_every_edit(cluster, id)
   }
 
-  // Both have merged the same edits.
-  quiet_nodes_have_every_edit(cluster, a)
-  quiet_nodes_have_every_edit(cluster, b)  // The prover finds this half by itself.
-  same_edits_show_the_same(
-    cluster.machines[a].node.grid,
-    cluster.machines[b].node.grid,
-    cluster.history,
-  )
+  prove every a in cluster.machines {
+    every b in cluster.machines {
+      (every square: Square { a.node.grid.content(square) == b.node.grid.content(square) })
+        and every answer: Answer { a.node.grid.clue(answer) == b.node.grid.clue(answer) }
+    }
+  } by {
+    same_edits_show_the_same(a.node.grid, b.node.grid, cluster.history)
+  }
 }
 
 // Different edits have different stamps, so the tie-break in `Edit.is_after` never picks a winner.
