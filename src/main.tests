@@ -679,3 +679,52 @@ test "DOWN and ACROSS can be typed, and white space may follow a carriage return
     expect run_command("play -", input: input) == CommandResult { stdout }
   })
 }
+
+test "a clue goes by its node's numbers as they are after each change" with scenarios {
+  input = """
+    grid 1 8
+    nodes ann bob
+    type ann 1 1 OXEYEDGO
+    clue ann 1 across Whole row
+    wait 1s
+    split ann
+    block bob 1 3
+    clue bob 2 across Thou
+    clue ann 1 across Still whole
+    heal
+    wait 1s
+    clue ann 3 across Leave
+    block bob 1 4
+    wait 1s
+    clue ann 2 across Board game
+    crash ann
+    restart ann
+    clue ann 1 across Steer
+    entries ann
+    type ann 1 4 M
+    clue ann 2 across Myself
+    wait 1s
+    entries bob
+    """
+  stdout = """
+    Entries on ann at 3s:
+    1 across at 1,1 OX: Steer
+    2 across at 1,7 GO: Board game
+    Set aside: across at 1,1 OXEYEDGO: Still whole
+    Set aside: across at 1,4 YE: Thou
+    Clued: 2 of 2.
+
+    Entries on bob at 4s:
+    1 across at 1,1 OX: Steer
+    2 across at 1,4 ME: Myself
+    3 across at 1,7 GO: Board game
+    Set aside: across at 1,1 OXEYEDGO: Still whole
+    Set aside: across at 1,4 YE: Thou
+    Clued: 3 of 3.
+
+
+    """
+  with_tool(() => {
+    expect run_command("play -", input: input) == CommandResult { stdout }
+  })
+}

@@ -45,3 +45,23 @@ expect_lines 20 '^So far: 0 edits, 0 crashes, 0 messages sent, 0 repeated, 0 dro
   done
 } | play_within 60 'small commands on a full grid'
 expect_lines 20000 'all copies are identical'
+
+# Every fourth row and column is blocked, which leaves 250 bands of 250 boxes, each 3 by 3. Each
+# entry's clue says where it should end up.
+awk -v word="${word#A}" 'BEGIN {
+  print "grid 999 999\nnodes ann"
+  for (row = 1; row <= 999; row++) print "type ann", row, 1, word
+  for (row = 1; row <= 999; row++) for (column = 1; column <= 999; column++)
+    if (row % 4 == 0 || column % 4 == 0) print "block ann", row, column
+  for (row = 1; row <= 999; row++) for (column = 1; column <= 999; column++) {
+    across = column % 4 == 1 && row % 4 != 0
+    down = row % 4 == 1 && column % 4 != 0
+    if (across || down) number++
+    if (across) print "clue ann", number, "across across", row "," column
+    if (down) print "clue ann", number, "down down", row "," column
+  }
+  print "entries ann"
+}' | play_within 60 'cluing every entry'
+expect_lines 1 '^Clued: 375000 of 375000.$'
+[ "$(awk '$5 == "AAA:" && $2 == $6 && $4 == $7' out | wc -l)" -eq 375000 ] \
+  || { echo 'a clue went to the wrong entry'; exit 1; }
