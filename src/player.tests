@@ -5,6 +5,7 @@ import ./generator { Settings }
 import ./grid { Dimensions }
 import ./model
 import ./script
+import ./simulation { Step }
 
 fn output_of(parsed: Script, is_traced: Bool) -> Text {
   var output = ""
@@ -275,6 +276,45 @@ test "as three people clue at once through any faults, each node lists what the 
 
   expected = model.expected_list(2, 3, simulation.cluster.history)
   for id in 0..3 { expect simulation.list(id) == expected }
+}
+
+// The grid stays full, so that every entry can be clued.
+test "as two people change the blocks at once, a clue goes to the entry that its node lists" (
+  rows: Short,
+  columns: Short,
+  seed: u64,
+) {
+  var simulation = Simulation(2, Dimensions { rows, columns }), rng = random.new(seed)
+  squares = List.filled_by(rows * columns, at => Square { row: at / columns, column: at % columns })
+  for step in squares.map(square => Step.make_edit(0, square, :write('A'))) + [:settle] {
+    simulation.run(step, (_, _) => {})
+  }
+
+  for _ in 0..60 {
+    (editor, square) = (rng.below(2), squares[rng.below(squares.size)])
+    steps: List<Step> = match rng.below(8) {
+      0 => [:make_edit(editor, square, :block)]
+      1 => [:make_edit(editor, square, :clear)]
+      2 => [:make_edit(editor, square, :write('B'))]
+      3 => [:crash(editor), :restart(editor)]
+      else => [:wait(10ms)]
+    }
+
+    for step in steps {
+      simulation.run(step, (_, _) => {})
+    }
+
+    (id, number, direction) = (rng.below(2), rng.between(1, 10), Direction.all[rng.below(2)])
+    clue: Step = :clue(id, number, direction, "Hint")
+    listed = list_entries(simulation.grid(id))
+      .filter(entry => entry.number == number and entry.answer.direction == direction)
+    if listed is [entry] {
+      simulation.run(clue, (_, _) => {})
+      expect simulation.cluster.history.last()?.answer() == entry.answer
+    } else {
+      expect simulation.run(clue, (_, _) => {}) fails :no_such_entry
+    }
+  }
 }
 
 test "in a preview, an empty square that's opposite a letter is neither black nor counted" {

@@ -65,3 +65,29 @@ awk -v word="${word#A}" 'BEGIN {
 expect_lines 1 '^Clued: 375000 of 375000.$'
 [ "$(awk '$5 == "AAA:" && $2 == $6 && $4 == $7' out | wc -l)" -eq 375000 ] \
   || { echo 'a clue went to the wrong entry'; exit 1; }
+
+# Two people take turns to clue the last entry, between all that leaves the blocks as they are.
+{
+  echo 'grid 1000 1000'
+  echo 'nodes ann bob'
+  echo 'block ann 1000 998'
+  for round in $(seq 20000); do
+    printf '%s\n' 'type ann 1000 999 OX' "clue ann 2000 across Steer $round" 'block bob 1 3' \
+      'clear bob 1 1' 'erase ann 1 3' 'type bob 2 2 A' 'unclue bob 1 1 AX across' settle \
+      "clue bob 2000 across Beast $round" 'wait 1s'
+  done
+  echo 'entries ann'
+} | play_within 30 'cluing between other edits'
+expect_lines 1 '^2000 across at 1000,999 OX: Beast 20000$'
+
+# Nor does a clue near the top have to wait for the whole grid after each change in the blocks.
+{
+  echo 'grid 1000 1000'
+  echo 'nodes ann'
+  echo 'type ann 1 1 OX'
+  for round in $(seq 20000); do
+    printf '%s\n' 'clear ann 1 3' 'block ann 1 3' "clue ann 1 across Steer $round"
+  done
+  echo 'entries ann'
+} | play_within 30 'cluing between blocks'
+expect_lines 1 '^1 across at 1,1 OX: Steer 20000$'
