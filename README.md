@@ -72,8 +72,9 @@ at the start of a 1 by 5 grid previews as `C A T . .`, and in the middle as `# C
   which the latest `block`, `clear` or `type` on either of them decides. So a later letter removes
   both blocks, and a later block covers both letters. **A covered letter returns** when its block goes.
   Each square, direction and word has a record too, which the latest `clue` or `unclue` decides.
-- **Listing** (src/entries.stet). Numbers aren't stored, so each `clue` counts its way to its entry.
-  That takes about 50 ms at the bottom of a full 1000 by 1000 grid.
+- **Listing** (src/entries.stet). A node numbers its grid as far as a `clue` needs, and remembers that
+  until a block comes or goes, or it restarts. The next `clue` then counts from the top again, which
+  takes about 50 ms to reach the bottom of a full 1000 by 1000 grid.
 - **Sharing** (src/node.stet). A node saves each edit that's news to it, and offers it to every peer
   until that peer sends a receipt or a later edit replaces it. After a restart, it rebuilds its grid
   and its clock from its journal, and offers the whole grid. Nodes that agree send nothing.
@@ -174,3 +175,6 @@ The tests compare random runs with a plain model after every event. On the defau
 grid, so on a 1000 by 1000 grid, 100,000 edits on three nodes take over 5 minutes. Traffic grows with
 the square of the number of nodes, and so can memory: filling a 50 by 50 grid on 100 nodes, with no
 `wait`, takes 4.5 GB.
+
+Filling a 1000 by 1000 grid on three nodes, with a `settle` after each row, takes a few seconds. So
+does giving a 999 by 999 puzzle its 375,000 clues. test/speed.sh runs both with a time limit.

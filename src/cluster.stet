@@ -6,7 +6,8 @@
 // it, or else a crash after it that also loses its messages.
 part proofs/cluster, proofs/catching_up
 
-import ./edits { Action, Answer, Edit, Square }
+import ./edits { Action, Answer, Direction, Edit, Square }
+import ./entries { EntryNumber }
 import ./grid {
   Dimensions, only_a_later_edit_replaces_a_clue, same_edits_cover_the_same,
   same_edits_show_the_same, winners_are_enough,
@@ -150,6 +151,18 @@ pub fn Cluster.new(node_count: Size, dimensions: Dimensions) -> Cluster {
   machines =
     List.filled_by(node_count, id => Machine { node: Node.start(id, node_count, dimensions, []) })
   Cluster { dimensions, machines }
+}
+
+// This changes only how far the node has numbered its grid.
+pub fn Cluster.find_answer(
+  edit self,
+  id: NodeId,
+  number: EntryNumber,
+  direction: Direction,
+) -> Answer? {
+  require id < @machines.size and @machines[id].is_up
+
+  @machines[id].node.find_answer(number, direction)
 }
 
 // Like the other steps, this returns the messages that it sent. The new edit ends the history.

@@ -1,5 +1,5 @@
 // A grid's entries, their numbers, and which clues they show. All of it is worked out from the
-// squares whenever it's needed, so a change in the grid never has to move or remove a clue.
+// squares, so a change in the grid never has to move or remove a clue.
 part proofs/entries
 
 import ./edits { Answer, Direction, Square }
@@ -33,29 +33,47 @@ fn begins_entry(grid: Grid, square: Square, direction: Direction) -> Bool {
     and is_white(grid, square.along(direction, 1))
 }
 
-// The squares that are numbered 1, 2 and so on, as far as `last` if that's given.
-fn numbered_squares(grid: Grid, last: Int? = none) -> List<Square> {
+// How far a grid has been numbered, in reading order. It stays right until the blocks change.
+pub type Numbering {
+  squares: List<Square>,  // those that are numbered 1, 2 and so on
+  next: Square,           // the first square that hasn't been looked at
+}
+
+pub fn Numbering.new() -> Numbering {
+  Numbering { squares: [], next: Square { row: 0, column: 0 } }
+}
+
+pub fn Numbering.has_begun(self) -> Bool { @next != Square { row: 0, column: 0 } }
+
+// Carries on as far as the number `last` if that's given, or else to the end of the grid.
+fn Numbering.count_to(edit self, grid: Grid, last: Int?) {
+  proved require @is_right_for(grid)
+  claim @is_right_for(grid)
+  claim @next.row >= grid.dimensions.rows or (last is some(number) and @squares.size >= number)
+
+  while @next.row < grid.dimensions.rows {
+    invariant @is_right_for(grid)
+
+    if last is some(number) and @squares.size >= number { return }
+    if begins_entry(grid, @next, :across) or begins_entry(grid, @next, :down) {
+      @squares.push(@next)
+    }
+
+    @next.column += 1
+    if @next.column == grid.dimensions.columns { @next = Square { row: @next.row + 1, column: 0 } }
+  }
+}
+
+// The squares that are numbered 1, 2 and so on.
+fn numbered_squares(grid: Grid) -> List<Square> {
   claim is_in_reading_order(result) and every square in result { is_numbered(grid, square) }
-  claim if last is none {
-    every square: Square {
-      if is_numbered(grid, square) { result.has(square) }
-    }
+  claim every square: Square {
+    if is_numbered(grid, square) { result.has(square) }
   }
 
-  var squares = List<Square>()
-  for row in 0..grid.dimensions.rows {
-    for column in 0..grid.dimensions.columns {
-      invariant are_numbered_before(grid, squares, row, column)
-
-      if squares.size == last { return squares }
-      square = Square { row, column }
-      if begins_entry(grid, square, :across) or begins_entry(grid, square, :down) {
-        squares.push(square)
-      }
-    }
-  }
-
-  squares
+  var numbering = Numbering()
+  numbering.count_to(grid, none)
+  numbering.squares
 }
 
 // What the entry that begins here spells, if there is one.
@@ -83,11 +101,18 @@ fn answer_at(grid: Grid, first: Square, direction: Direction) -> Answer? {
 }
 
 // What the entry with this number and direction spells, if there is one.
-pub fn find_answer(grid: Grid, number: EntryNumber, direction: Direction) -> Answer? {
+pub fn Numbering.find_answer(
+  edit self,
+  grid: Grid,
+  number: EntryNumber,
+  direction: Direction,
+) -> Answer? {
+  proved require @is_right_for(grid)
+  claim @is_right_for(grid)
   claim if result is some(found) { found.direction == direction and is_entry(grid, found) }
 
-  squares = numbered_squares(grid, number)
-  answer_at(grid, try squares.get(number - 1), direction)
+  @count_to(grid, number)
+  answer_at(grid, try @squares.get(number - 1), direction)
 }
 
 // Across and then down, each by number.

@@ -4,7 +4,8 @@
 // A node offers every edit that's news to it, its own or anyone's, to each of its peers, and keeps
 // offering it until that peer sends a receipt or a later edit replaces it. So an edit gets around a
 // broken link, and outlives its author's crash, and nodes that agree send nothing.
-import ./edits { Action, Answer, Edit, Square }
+import ./edits { Action, Answer, Direction, Edit, Square }
+import ./entries { EntryNumber, Numbering }
 import ./grid { Dimensions, Grid }
 import ./stamps { NodeId, Stamp, next_stamp }
 
@@ -27,7 +28,9 @@ pub type Node {
   pub readonly grid: Grid,
   latest: Stamp?,                // the greatest stamp that the node has seen
   unconfirmed: List<Set<Edit>>,  // for each peer, the edits that it may still lack
+  numbering: Numbering,          // the grid's numbers, as far as clues have needed them
 }
+  claim @numbering.is_right_for(@grid)
   claim @id < @unconfirmed.size
   claim every change: Edit {
     if @grid.holds(change) { @latest is some(stamp) and stamp >= change.stamp }
@@ -112,7 +115,7 @@ pub fn Node.start(id: NodeId, node_count: Size, dimensions: Dimensions, journal:
   }
 
   unconfirmed = List.filled(node_count, Set<Edit>())
-  var node = Node { id, grid: Grid(dimensions), latest: none, unconfirmed }
+  var node = Node { id, grid: Grid(dimensions), latest: none, unconfirmed, numbering: Numbering() }
   for done, change in journal {
     invariant node.grid.dimensions == dimensions and node.grid.is_merge_of(journal[..done])
 
@@ -120,6 +123,11 @@ pub fn Node.start(id: NodeId, node_count: Size, dimensions: Dimensions, journal:
   }
 
   node
+}
+
+// What the entry with this number and direction spells, if there is one.
+pub fn Node.find_answer(edit self, number: EntryNumber, direction: Direction) -> Answer? {
+  @numbering.find_answer(@grid, number, direction)
 }
 
 // Makes an edit for the person at this node. `now` is what the node's own clock says.
@@ -270,7 +278,11 @@ fn Node.take_in(edit self, change: Edit) -> Bool {
     }
   }
 
+  // Only a block that comes or goes changes the numbers. With none to forget, skip the lookups.
+  has_numbers = @numbering.has_begun()
+  was_black = has_numbers and @grid.is_black(change.square)
   if not @grid.merge(change) { return false }
+  if has_numbers and @grid.is_black(change.square) != was_black { @numbering = Numbering() }
 
   // An edit that isn't news lost to a later one, so the clock is already past it.
   @latest = max(@latest else change.stamp, change.stamp)

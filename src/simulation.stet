@@ -3,7 +3,7 @@
 import random
 import ./cluster { Cluster, MessageId }
 import ./edits { Action, ClueChange, Direction, Edit, Square }
-import ./entries { EntryNumber, find_answer }
+import ./entries { EntryNumber }
 import ./grid { Dimensions, Grid }
 import ./node { Message }
 import ./stamps { NodeId }
@@ -122,7 +122,8 @@ fn Simulation.clue<E>(
   text: Str,
   watch: fn(Simulation, Event) fails E,
 ) {
-  answer = find_answer(@grid(id), number, direction) else fail Refusal.no_such_entry
+  if not @is_up(id) { fail Refusal.node_is_down }
+  answer = @cluster.find_answer(id, number, direction) else fail Refusal.no_such_entry
   if answer.word.has('.') { fail Refusal.unfilled_entry }
   clue = ClueChange { direction, word: answer.word, text }
   @make_edit(id, answer.first, :set_clue(Frozen.of(clue)), watch)

@@ -44,16 +44,12 @@ spec fn is_in_reading_order(squares: [Square]) -> Bool {
   }
 }
 
-// Whether these are just the numbered squares that come before this row and column.
-spec fn are_numbered_before(grid: Grid, squares: [Square], row: Int, column: Int) -> Bool {
-  is_in_reading_order(squares)
-    and (every square in squares {
-      is_numbered(grid, square) and (square.row, square.column) < (row, column)
-    })
+// Whether it has just the grid's numbered squares, as far as it has looked.
+pub spec fn Numbering.is_right_for(self, grid: Grid) -> Bool {
+  is_in_reading_order(@squares)
+    and (every square in @squares { is_numbered(grid, square) and square < @next })
     and every square: Square {
-      if is_numbered(grid, square) and (square.row, square.column) < (row, column) {
-        squares.has(square)
-      }
+      if is_numbered(grid, square) and square < @next { @squares.has(square) }
     }
 }
 
