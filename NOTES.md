@@ -18,6 +18,8 @@
 12. A preview shows every letter that the node shows, in its place, and no other letter.
 13. A preview changes nothing: all else that a run prints is the same with it as without it.
 14. Nothing that follows a carriage return on its line is ever played, or skipped as a comment. Unless it's all white space, the script is refused.
+15. `settle` says that all copies are identical only when their squares and clues are.
+16. A `clue` goes to the entry that `entries` would list with that number and direction, on that node at that moment.
 
 ## Other rules
 - A node's disk survives a crash, which loses only its memory. Losing a disk isn't simulated.

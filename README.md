@@ -113,8 +113,10 @@ edit, or later ones that replace it. Copies are *identical* if their squares and
 - A node's list has each entry of its grid once, and nothing else as an entry. Each has its number in
   reading order, and the clue for just that square, direction and word, if there is one.
 - The clues that are set aside are exactly the rest. So each clue is listed once, shown or set aside.
-- The list's order is only tested. So is that `clue` picks the entry with the given number, and
-  refuses one with an empty square.
+- A `clue` that's accepted goes to the entry that its node's list has with that number and direction
+  at that moment (src/simulation.stet). The numbers that a node remembers are never out of date.
+- The list's order is only tested. So is that a `clue` for a listed entry is accepted just if that
+  entry has no empty square.
 
 **Previews** (src/grid.stet)
 - A preview's rows have every letter that the node shows, in its place, and no other letter. Every

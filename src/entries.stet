@@ -111,7 +111,13 @@ pub fn Numbering.find_answer(
   claim @is_right_for(grid)
   claim if result is some(found) { found.direction == direction and is_entry(grid, found) }
 
+  // It finds just what the list has with this number and direction.
+  claim every entry in list_entries(grid) {
+    (entry.number == number and entry.answer.direction == direction) == (result == entry.answer)
+  }
+
   @count_to(grid, number)
+  proof numbers_agree(self, grid, numbered_squares(grid), @squares.size)
   answer_at(grid, try @squares.get(number - 1), direction)
 }
 

@@ -127,6 +127,8 @@ pub fn Node.start(id: NodeId, node_count: Size, dimensions: Dimensions, journal:
 
 // What the entry with this number and direction spells, if there is one.
 pub fn Node.find_answer(edit self, number: EntryNumber, direction: Direction) -> Answer? {
+  claim identical(self, Node { ..old self, numbering: @numbering })
+
   @numbering.find_answer(@grid, number, direction)
 }
 

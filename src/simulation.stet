@@ -3,7 +3,7 @@
 import random
 import ./cluster { Cluster, MessageId }
 import ./edits { Action, ClueChange, Direction, Edit, Square }
-import ./entries { EntryNumber }
+import ./entries { EntryNumber, list_entries }
 import ./grid { Dimensions, Grid }
 import ./node { Message }
 import ./stamps { NodeId }
@@ -122,6 +122,18 @@ fn Simulation.clue<E>(
   text: Str,
   watch: fn(Simulation, Event) fails E,
 ) {
+  // The clue goes to the entry that the node would list with this number and direction.
+  claim if succeeds {
+    @cluster.history.last() is some(made)
+      and @cluster.history == old @cluster.history + [made]
+      and made.clue() == text
+      and any entry in list_entries((old self).cluster.machines[id].node.grid) {
+        entry.number == number
+          and entry.answer.direction == direction
+          and made.answer() == entry.answer
+      }
+  }
+
   if not @is_up(id) { fail Refusal.node_is_down }
   answer = @cluster.find_answer(id, number, direction) else fail Refusal.no_such_entry
   if answer.word.has('.') { fail Refusal.unfilled_entry }

@@ -53,6 +53,26 @@ pub spec fn Numbering.is_right_for(self, grid: Grid) -> Bool {
     }
 }
 
+// Stopping partway gives the first `count` squares the same numbers as going on to the end.
+proof fn numbers_agree(numbering: Numbering, grid: Grid, whole: [Square], count: Int) {
+  require numbering.is_right_for(grid), 0 <= count <= numbering.squares.size
+  require is_in_reading_order(whole), every square in whole { is_numbered(grid, square) }
+  require every square: Square {
+    if is_numbered(grid, square) { whole.has(square) }
+  }
+
+  claim count <= whole.size and every at in 0..count { numbering.squares[at] == whole[at] }
+
+  if count > 0 {
+    numbers_agree(numbering, grid, whole, count - 1)
+
+    // Each list has the other's next square, so neither of those can come first.
+    prove whole.has(numbering.squares[count - 1])
+    prove count <= whole.size and whole[count - 1] <= numbering.squares[count - 1]
+    prove numbering.squares.has(whole[count - 1])
+  }
+}
+
 // Whatever the squares hold, each clue is either shown or set aside, and never both or twice.
 pub proof fn each_clue_is_listed_once(grid: Grid, answer: Answer) {
   require grid.clue(answer) is not none
