@@ -1,7 +1,7 @@
 # Notes
 
 ## Open questions about the spec
-- Should a preview be let off the rule of symmetry? Its ticket draws unused squares as blocks and keeps every letter, but an empty square can be opposite a letter, and SPEC.md says that every grid that a node ever shows is symmetric. For now symmetry wins, and just those squares stay `.`. So `CAT` at the start of a 1 by 5 grid previews as `C A T . .`, and not as `C A T # #`, which nobody could make with `block`.
+None.
 
 ## Rules that must always hold
 1. Every grid that I'm shown, even a preview, is symmetric: turn it halfway around, and blocks land on blocks.
@@ -34,6 +34,7 @@
 - A direction is written in lower case. A `type` line that has one in place of its letters is told to use capitals even if that word wouldn't fit, but a wrong node or square is reported first.
 - A `clue` line has no comment, so a `#` before its TEXT is a mistake. `unclue`, `entries` and `preview` lines may have one.
 - A clue's NUMBER may have a `+` or leading zeros, as a row may. However large it is, it isn't badly written: the run stops at that line, for want of such an entry.
+- An `unclue` that matches no clue is accepted silently, since that clue may be on its way.
 - An `unclue` whose WORD runs off the grid is a mistake. One whose WORD is a single letter is accepted, though no clue can have that word.
 - A preview draws a square as `#` if neither it nor its opposite shows a letter. An erased or covered letter doesn't count. Its last line counts every `#`, real blocks included, and then all squares, with no commas.
 - A node that's down shows no grid. It's a mistake in a script to edit on it, to list or preview it, to crash it again, to restart a node that's up, or to `settle` while the loss is 100%. The run stops at that line. Other mistakes in how a line is written are reported before anything is played.
