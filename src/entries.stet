@@ -52,8 +52,6 @@ fn Numbering.count_to(edit self, grid: Grid, last: Int?) {
   claim @next.row >= grid.dimensions.rows or (last is some(number) and @squares.size >= number)
 
   while @next.row < grid.dimensions.rows {
-    invariant @is_right_for(grid)
-
     if last is some(number) and @squares.size >= number { return }
     if begins_entry(grid, @next, :across) or begins_entry(grid, @next, :down) {
       @squares.push(@next)

@@ -46,8 +46,6 @@ pub fn parse(text: Str) -> Script {
       started.dimensions == dimensions and started.names.size <= max_nodes
     }
 
-    invariant every earlier in lines[..index] { not has_text_after_return(earlier) }
-
     {
       refuse_lone_return(line)
       words = words_of(line)

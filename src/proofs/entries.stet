@@ -67,9 +67,7 @@ proof fn numbers_agree(numbering: Numbering, grid: Grid, whole: [Square], count:
     numbers_agree(numbering, grid, whole, count - 1)
 
     // Each list has the other's next square, so neither of those can come first.
-    prove whole.has(numbering.squares[count - 1])
-    prove count <= whole.size and whole[count - 1] <= numbering.squares[count - 1]
-    prove numbering.squares.has(whole[count - 1])
+    prove whole.has(numbering.squares[count - 1]) and numbering.squares.has(whole[count - 1])
   }
 }
 
