@@ -4,21 +4,38 @@ import server/scenarios { CommandResult, run_command }
 const conflict: [u8] = embed "../examples/conflict.txt"
 const clues: [u8] = embed "../examples/clues.txt"
 
-fn with_tool(scene: fn()) {
-  example = conflict.utf8() else panic("the example is text")
-  scenarios.run(main, autostart: false, files: [("conflict.txt", example)], scene)
+// Each run is on a new machine, which has only these files.
+fn run_tool(arguments: Str, input: Str = "", files: [(Str, [u8])] = []) -> CommandResult {
+  var result = CommandResult {}
+  scenarios.run(main, autostart: false, files: files, () => {
+    result = run_command(arguments, input: input)
+  })
+
+  result
 }
 
+fn run_script(input: Str) -> CommandResult { run_tool("play -", input) }
+fn trace_script(input: Str) -> CommandResult { run_tool("--trace play -", input) }
+
+fn run_file(contents: [u8]) -> CommandResult {
+  run_tool("play script.txt", files: [("script.txt", contents)])
+}
+
+// How a run ends at a mistake in its script. `stdout` is what it has printed by then.
+fn mistake_at(line: Int, message: Str, stdout: Str = "") -> CommandResult {
+  CommandResult { exit_code: 1, stdout, stderr: "crossword: line {line}: {message}\n" }
+}
+
+fn nodes_line(count: Size) -> Text { "nodes {List.filled_by(count, id => "n{id + 1}").join(" ")}" }
+
 test "the example's block covers a letter, and clearing it brings the letter back" with scenarios {
-  with_tool(() => {
-    result = run_command("play conflict.txt")
-    expect result.exit_code == 0 and result.stdout.count("all copies are identical") == 2
-    expect result.stdout.lines().filter(line => line.starts_with("C A T")) == [
-      "C A T S .    . . . # .    . . . # .",
-      "C A T # .    C A T # .    C A T # .",
-      "C A T S .    C A T S .    C A T S .",
-    ]
-  })
+  result = run_file(conflict)
+  expect result.exit_code == 0 and result.stdout.count("all copies are identical") == 2
+  expect result.stdout.lines().filter(line => line.starts_with("C A T")) == [
+    "C A T S .    . . . # .    . . . # .",
+    "C A T # .    C A T # .    C A T # .",
+    "C A T S .    C A T S .    C A T S .",
+  ]
 }
 
 test "a trace has every event, and a node that's down shows nothing" with scenarios {
@@ -54,36 +71,25 @@ test "a trace has every event, and a node that's down shows nothing" with scenar
 
 
     """
-  with_tool(() => {
-    expect run_command("--trace play -", input: input) == CommandResult { stdout }
-  })
+  expect trace_script(input) == CommandResult { stdout }
 }
 
 test "each failure has its message and exit code" with scenarios {
-  with_tool(() => {
-    // Nothing is played until the whole script has been read.
-    expect run_command("play -", input: "grid 1 1\nnodes a\nshow\nblock a 2 1") == CommandResult {
-      exit_code: 1,
-      stderr: "crossword: line 4: there's no square at row 2, column 1\n",
-    }
+  // Nothing is played until the whole script has been read.
+  expect run_script("grid 1 1\nnodes a\nshow\nblock a 2 1")
+    == mistake_at(4, "there's no square at row 2, column 1")
 
-    expect run_command("play -", input: "grid 1 1\nnodes a\ncrash a\nblock a 1 1")
-      == CommandResult { exit_code: 1, stderr: "crossword: line 4: that node is down\n" }
-    expect run_command("play x")
-      == CommandResult { exit_code: 2, stderr: "crossword: \"x\": no such file or folder\n" }
-    expect run_command("").exit_code == 2
-  })
+  expect run_script("grid 1 1\nnodes a\ncrash a\nblock a 1 1") == mistake_at(4, "that node is down")
+  expect run_tool("play x")
+    == CommandResult { exit_code: 2, stderr: "crossword: \"x\": no such file or folder\n" }
+  expect run_tool("").exit_code == 2
 }
 
 test "a # inside a word is refused before anything is played" with scenarios {
   message = "a comment needs a space before its `#`"
-  with_tool(() => {
-    input = "grid 3 7\nnodes ann bob\nshow\ntype ann 1 1 CAT#DOG\nshow\n"
-    expect run_command("play -", input: input)
-      == CommandResult { exit_code: 1, stderr: "crossword: line 4: {message}\n" }
-    expect run_command("play -", input: "grid 3 7\nnodes ann bob#2 cy # three people\nshow\n")
-      == CommandResult { exit_code: 1, stderr: "crossword: line 2: {message}\n" }
-  })
+  input = "grid 3 7\nnodes ann bob\nshow\ntype ann 1 1 CAT#DOG\nshow\n"
+  expect run_script(input) == mistake_at(4, message)
+  expect run_script("grid 3 7\nnodes ann bob#2 cy # three people\nshow\n") == mistake_at(2, message)
 }
 
 test "a comment begins a line or follows white space, and may have a # anywhere" with scenarios {
@@ -105,75 +111,55 @@ test "a comment begins a line or follows white space, and may have a # anywhere"
 
 
     """
-  with_tool(() => {
-    expect run_command("play -", input: input) == CommandResult { stdout }
-  })
+  expect run_script(input) == CommandResult { stdout }
 }
 
 test "a random run is the same as playing its script, and depends on the seed" with scenarios {
-  with_tool(() => {
-    run = run_command("--trace random --seed 5 --edits 20")
-    expect run.exit_code == 0 and run.stdout.contains("all copies are identical")
+  run = run_tool("--trace random --seed 5 --edits 20")
+  expect run.exit_code == 0 and run.stdout.contains("all copies are identical")
 
-    input = run_command("random --seed 5 --edits 20 --script").stdout
-    expect run_command("--trace play -", input: input) == run
-    expect run_command("--trace random --seed 6 --edits 20") != run
-  })
+  input = run_tool("random --seed 5 --edits 20 --script").stdout
+  expect trace_script(input) == run
+  expect run_tool("--trace random --seed 6 --edits 20") != run
 }
 
 test "a setting that's out of range is refused" with scenarios {
   option = each("--nodes 0", "--rows 0", "--edits -1", "--loss 101", "--delay=-1s")
-  with_tool(() => { expect run_command("random {option}").exit_code == 2 })
+  expect run_tool("random {option}").exit_code == 2
 }
-
-fn nodes_line(count: Size) -> Text { "nodes {List.filled_by(count, id => "n{id + 1}").join(" ")}" }
 
 test "a script with too large a grid or too many nodes is refused" with scenarios {
-  with_tool(() => {
-    for grid in ["3 1001", "1001 3", "100000 100000", "3 99999999999999999999"] {
-      expect run_command("play -", input: "grid {grid}\nnodes ann bob\nshow\n") == CommandResult {
-        exit_code: 1,
-        stderr: "crossword: line 1: a grid can have at most 1000 rows and 1000 columns\n",
-      }
-    }
+  for grid in ["3 1001", "1001 3", "100000 100000", "3 99999999999999999999"] {
+    expect run_script("grid {grid}\nnodes ann bob\nshow\n")
+      == mistake_at(1, "a grid can have at most 1000 rows and 1000 columns")
+  }
 
-    expect run_command("play -", input: "grid 3 3\n{nodes_line(101)}\nshow\n") == CommandResult {
-      exit_code: 1,
-      stderr: "crossword: line 2: there can be at most 100 nodes\n",
-    }
-  })
+  expect run_script("grid 3 3\n{nodes_line(101)}\nshow\n")
+    == mistake_at(2, "there can be at most 100 nodes")
 }
 
-test "so is a random run, or its script" with scenarios {
+test "`random` refuses too large a grid or too many nodes, even with --script" with scenarios {
   (option, limit) = each(("--rows", 1000), ("--columns", 1000), ("--nodes", 100))
-  with_tool(() => {
-    expect run_command("random {option} {limit + 1}{each("", " --script")}") == CommandResult {
-      exit_code: 2,
-      stderr: "crossword: {option} must be at most {limit} (see --help)\n",
-    }
-  })
+  expect run_tool("random {option} {limit + 1}{each("", " --script")}") == CommandResult {
+    exit_code: 2,
+    stderr: "crossword: {option} must be at most {limit} (see --help)\n",
+  }
 }
 
 test "random's help gives the limits" with scenarios {
   (option, limit) = each(("--rows", 1000), ("--columns", 1000), ("--nodes", 100))
-  with_tool(() => {
-    help = run_command("random --help").stdout
-    expect help.lines().any(line => line.contains(option) and line.contains("(at most {limit})"))
-  })
+  help = run_tool("random --help").stdout
+  expect help.lines().any(line => line.contains(option) and line.contains("(at most {limit})"))
 }
 
 test "the largest grid can be played on the most nodes" with scenarios {
   input = "grid 1000 1000\n{nodes_line(100)}\ntype n100 1000 998 CAT\nwait 1s\n"
-  with_tool(() => {
-    expect run_command("play -", input: input) == CommandResult {}
-  })
+  expect run_script(input) == CommandResult {}
 }
 
 test "typing off the bottom is refused before anything is played" with scenarios {
-  with_tool(() => {
-    expect run_command("play -", input: "grid 3 5\nnodes ann\nentries ann\ntype ann 2 1 CAT down\n")
-      == CommandResult { exit_code: 1, stderr: "crossword: line 4: CAT runs off the grid\n" }
-  })
+  expect run_script("grid 3 5\nnodes ann\nentries ann\ntype ann 2 1 CAT down\n")
+    == mistake_at(4, "CAT runs off the grid")
 }
 
 test "a clue is the rest of its line, with single spaces and any #" with scenarios {
@@ -204,9 +190,7 @@ test "a clue is the rest of its line, with single spaces and any #" with scenari
 
 
     """
-  with_tool(() => {
-    expect run_command("play -", input: input) == CommandResult { stdout }
-  })
+  expect run_script(input) == CommandResult { stdout }
 }
 
 test "a clue stays with its word when another node renumbers the grid" with scenarios {
@@ -238,9 +222,7 @@ test "a clue stays with its word when another node renumbers the grid" with scen
 
 
     """
-  with_tool(() => {
-    expect run_command("play -", input: input) == CommandResult { stdout }
-  })
+  expect run_script(input) == CommandResult { stdout }
 }
 
 test "a clue is set aside while its entry is gone, and returns with it" with scenarios {
@@ -276,9 +258,7 @@ test "a clue is set aside while its entry is gone, and returns with it" with sce
 
 
     """
-  with_tool(() => {
-    expect run_command("play -", input: input) == CommandResult { stdout }
-  })
+  expect run_script(input) == CommandResult { stdout }
 }
 
 test "a later clue wins everywhere, despite crashes and a slow clock" with scenarios {
@@ -315,9 +295,7 @@ test "a later clue wins everywhere, despite crashes and a slow clock" with scena
 
 
     """
-  with_tool(() => {
-    expect run_command("play -", input: input) == CommandResult { stdout }
-  })
+  expect run_script(input) == CommandResult { stdout }
 }
 
 test "a word can't be clued on a node that it hasn't reached" with scenarios {
@@ -339,13 +317,7 @@ test "a word can't be clued on a node that it hasn't reached" with scenarios {
 
 
     """
-  with_tool(() => {
-    expect run_command("play -", input: input) == CommandResult {
-      stdout,
-      exit_code: 1,
-      stderr: "crossword: line 5: that entry has an empty square\n",
-    }
-  })
+  expect run_script(input) == mistake_at(5, "that entry has an empty square", stdout)
 }
 
 test "a clue that's removed while it's set aside doesn't return with its word" with scenarios {
@@ -380,9 +352,7 @@ test "a clue that's removed while it's set aside doesn't return with its word" w
 
 
     """
-  with_tool(() => {
-    expect run_command("play -", input: input) == CommandResult { stdout }
-  })
+  expect run_script(input) == CommandResult { stdout }
 }
 
 test "a clue and its removal are stamped, traced and counted as edits" with scenarios {
@@ -413,18 +383,13 @@ test "a clue and its removal are stamped, traced and counted as edits" with scen
 
 
     """
-  with_tool(() => {
-    expect run_command("--trace play -", input: input) == CommandResult { stdout }
-  })
+  expect trace_script(input) == CommandResult { stdout }
 }
 
 test "the example of clues ends with a fully clued puzzle, and nothing set aside" with scenarios {
-  input = clues.utf8() else panic("the example is text")
-  with_tool(() => {
-    result = run_command("play -", input: input)
-    expect result.exit_code == 0 and result.stdout.count("Set aside") == 2
-    expect result.stdout.ends_with("3 down at 1,3 BET: Wager\nClued: 6 of 6.\n\n")
-  })
+  result = run_file(clues)
+  expect result.exit_code == 0 and result.stdout.count("Set aside") == 2
+  expect result.stdout.ends_with("3 down at 1,3 BET: Wager\nClued: 6 of 6.\n\n")
 }
 
 test "a preview draws a lattice's gaps as blocks" with scenarios {
@@ -450,9 +415,7 @@ test "a preview draws a lattice's gaps as blocks" with scenarios {
 
 
     """
-  with_tool(() => {
-    expect run_command("play -", input: input) == CommandResult { stdout }
-  })
+  expect run_script(input) == CommandResult { stdout }
 }
 
 test "a preview hides covered letters, and blackens erased ones" with scenarios {
@@ -482,9 +445,7 @@ test "a preview hides covered letters, and blackens erased ones" with scenarios 
 
 
     """
-  with_tool(() => {
-    expect run_command("play -", input: input) == CommandResult { stdout }
-  })
+  expect run_script(input) == CommandResult { stdout }
 }
 
 test "a preview is of that node's own copy, at that moment" with scenarios {
@@ -529,9 +490,7 @@ test "a preview is of that node's own copy, at that moment" with scenarios {
 
 
     """
-  with_tool(() => {
-    expect run_command("play -", input: input) == CommandResult { stdout }
-  })
+  expect run_script(input) == CommandResult { stdout }
 }
 
 test "a preview isn't traced or counted, and leaves the entries alone" with scenarios {
@@ -574,9 +533,7 @@ test "a preview isn't traced or counted, and leaves the entries alone" with scen
 
 
     """
-  with_tool(() => {
-    expect run_command("--trace play -", input: input) == CommandResult { stdout }
-  })
+  expect trace_script(input) == CommandResult { stdout }
 }
 
 test "a preview on a node that's down stops the run" with scenarios {
@@ -603,21 +560,13 @@ test "a preview on a node that's down stops the run" with scenarios {
 
 
     """
-  with_tool(() => {
-    expect run_command("play -", input: input)
-      == CommandResult { stdout, exit_code: 1, stderr: "crossword: line 9: that node is down\n" }
-  })
+  expect run_script(input) == mistake_at(9, "that node is down", stdout)
 }
 
 test "a badly written preview is refused before anything is played" with scenarios {
   input = "grid 2 2\nnodes ann bob\npreview ann\npreview ann bob\n"
-  with_tool(() => {
-    expect run_command("play -", input: input)
-      == CommandResult { exit_code: 1, stderr: "crossword: line 4: expected `preview NODE`\n" }
-  })
+  expect run_script(input) == mistake_at(4, "expected `preview NODE`")
 }
-
-const lone_return = "text follows a carriage return, but only a line feed ends a line"
 
 test "a command after a lone carriage return is refused before anything is played" with scenarios {
   clued = "grid 1 3\r\nnodes ann\r\ntype ann 1 1 CAT\r\nentries ann\r\nclue ann 1 across Pet"
@@ -627,10 +576,8 @@ test "a command after a lone carriage return is refused before anything is playe
     ("grid 1 3\rnodes ann\rtype ann 1 1 CAT\rshow\r", 1),
     ("grid 1 3\nnodes ann\rsettle\n", 2),
   )
-  stderr = "crossword: line {line}: {lone_return}\n"
-  with_tool(() => {
-    expect run_command("play -", input: input) == CommandResult { exit_code: 1, stderr }
-  })
+  message = "text follows a carriage return, but only a line feed ends a line"
+  expect run_script(input) == mistake_at(line, message)
 }
 
 test "typing a direction with no word is refused before anything is played" with scenarios {
@@ -639,10 +586,7 @@ test "typing a direction with no word is refused before anything is played" with
     ("grid 1 6\nnodes ann\npreview ann\ntype ann 1 1 across # no word\n", 4, "across"),
   )
   message = "expected letters before `{word}`; if that's the word to type, write it in capitals"
-  with_tool(() => {
-    expect run_command("play -", input: input)
-      == CommandResult { exit_code: 1, stderr: "crossword: line {line}: {message}\n" }
-  })
+  expect run_script(input) == mistake_at(line, message)
 }
 
 test "DOWN and ACROSS can be typed, and white space may follow a carriage return" with scenarios {
@@ -675,9 +619,7 @@ test "DOWN and ACROSS can be typed, and white space may follow a carriage return
 
 
     """
-  with_tool(() => {
-    expect run_command("play -", input: input) == CommandResult { stdout }
-  })
+  expect run_script(input) == CommandResult { stdout }
 }
 
 test "a clue goes by its node's numbers as they are after each change" with scenarios {
@@ -724,7 +666,5 @@ test "a clue goes by its node's numbers as they are after each change" with scen
 
 
     """
-  with_tool(() => {
-    expect run_command("play -", input: input) == CommandResult { stdout }
-  })
+  expect run_script(input) == CommandResult { stdout }
 }
