@@ -28,6 +28,8 @@ fn mistake_at(line: Int, message: Str, stdout: Str = "") -> CommandResult {
 
 fn nodes_line(count: Size) -> Text { "nodes {List.filled_by(count, id => "n{id + 1}").join(" ")}" }
 
+// ---- The examples ----
+
 test "the example's block covers a letter, and clearing it brings the letter back" with scenarios {
   result = run_file(conflict)
   expect result.exit_code == 0 and result.stdout.count("all copies are identical") == 2
@@ -37,6 +39,14 @@ test "the example's block covers a letter, and clearing it brings the letter bac
     "C A T S .    C A T S .    C A T S .",
   ]
 }
+
+test "the example of clues ends with a fully clued puzzle, and nothing set aside" with scenarios {
+  result = run_file(clues)
+  expect result.exit_code == 0 and result.stdout.count("Set aside") == 2
+  expect result.stdout.ends_with("3 down at 1,3 BET: Wager\nClued: 6 of 6.\n\n")
+}
+
+// ---- Sharing edits ----
 
 test "a trace has every event, and a node that's down shows nothing" with scenarios {
   input = """
@@ -74,93 +84,7 @@ test "a trace has every event, and a node that's down shows nothing" with scenar
   expect trace_script(input) == CommandResult { stdout }
 }
 
-test "each failure has its message and exit code" with scenarios {
-  // Nothing is played until the whole script has been read.
-  expect run_script("grid 1 1\nnodes a\nshow\nblock a 2 1")
-    == mistake_at(4, "there's no square at row 2, column 1")
-
-  expect run_script("grid 1 1\nnodes a\ncrash a\nblock a 1 1") == mistake_at(4, "that node is down")
-  expect run_tool("play x")
-    == CommandResult { exit_code: 2, stderr: "crossword: \"x\": no such file or folder\n" }
-  expect run_tool("").exit_code == 2
-}
-
-test "a # inside a word is refused before anything is played" with scenarios {
-  message = "a comment needs a space before its `#`"
-  input = "grid 3 7\nnodes ann bob\nshow\ntype ann 1 1 CAT#DOG\nshow\n"
-  expect run_script(input) == mistake_at(4, message)
-  expect run_script("grid 3 7\nnodes ann bob#2 cy # three people\nshow\n") == mistake_at(2, message)
-}
-
-test "a comment begins a line or follows white space, and may have a # anywhere" with scenarios {
-  input = """
-    #first
-    grid 3 7 # small
-    nodes ann bob\t# two#three
-      # indented
-    type ann 1 1 CAT #DOG
-    block ann 1 4 # C# is fine here
-    show
-    """
-  stdout = """
-    At 0s:
-    ann              bob
-    C A T # . . .    . . . . . . .
-    . . . . . . .    . . . . . . .
-    . . . # . . .    . . . . . . .
-
-
-    """
-  expect run_script(input) == CommandResult { stdout }
-}
-
-test "a random run is the same as playing its script, and depends on the seed" with scenarios {
-  run = run_tool("--trace random --seed 5 --edits 20")
-  expect run.exit_code == 0 and run.stdout.contains("all copies are identical")
-
-  input = run_tool("random --seed 5 --edits 20 --script").stdout
-  expect trace_script(input) == run
-  expect run_tool("--trace random --seed 6 --edits 20") != run
-}
-
-test "a setting that's out of range is refused" with scenarios {
-  option = each("--nodes 0", "--rows 0", "--edits -1", "--loss 101", "--delay=-1s")
-  expect run_tool("random {option}").exit_code == 2
-}
-
-test "a script with too large a grid or too many nodes is refused" with scenarios {
-  for grid in ["3 1001", "1001 3", "100000 100000", "3 99999999999999999999"] {
-    expect run_script("grid {grid}\nnodes ann bob\nshow\n")
-      == mistake_at(1, "a grid can have at most 1000 rows and 1000 columns")
-  }
-
-  expect run_script("grid 3 3\n{nodes_line(101)}\nshow\n")
-    == mistake_at(2, "there can be at most 100 nodes")
-}
-
-test "`random` refuses too large a grid or too many nodes, even with --script" with scenarios {
-  (option, limit) = each(("--rows", 1000), ("--columns", 1000), ("--nodes", 100))
-  expect run_tool("random {option} {limit + 1}{each("", " --script")}") == CommandResult {
-    exit_code: 2,
-    stderr: "crossword: {option} must be at most {limit} (see --help)\n",
-  }
-}
-
-test "random's help gives the limits" with scenarios {
-  (option, limit) = each(("--rows", 1000), ("--columns", 1000), ("--nodes", 100))
-  help = run_tool("random --help").stdout
-  expect help.lines().any(line => line.contains(option) and line.contains("(at most {limit})"))
-}
-
-test "the largest grid can be played on the most nodes" with scenarios {
-  input = "grid 1000 1000\n{nodes_line(100)}\ntype n100 1000 998 CAT\nwait 1s\n"
-  expect run_script(input) == CommandResult {}
-}
-
-test "typing off the bottom is refused before anything is played" with scenarios {
-  expect run_script("grid 3 5\nnodes ann\nentries ann\ntype ann 2 1 CAT down\n")
-    == mistake_at(4, "CAT runs off the grid")
-}
+// ---- Clues ----
 
 test "a clue is the rest of its line, with single spaces and any #" with scenarios {
   input = """
@@ -225,6 +149,75 @@ test "a clue stays with its word when another node renumbers the grid" with scen
   expect run_script(input) == CommandResult { stdout }
 }
 
+test "a clue goes by its node's numbers as they are after each change" with scenarios {
+  input = """
+    grid 1 8
+    nodes ann bob
+    type ann 1 1 OXEYEDGO
+    clue ann 1 across Whole row
+    wait 1s
+    split ann
+    block bob 1 3
+    clue bob 2 across Thou
+    clue ann 1 across Still whole
+    heal
+    wait 1s
+    clue ann 3 across Leave
+    block bob 1 4
+    wait 1s
+    clue ann 2 across Board game
+    crash ann
+    restart ann
+    clue ann 1 across Steer
+    entries ann
+    type ann 1 4 M
+    clue ann 2 across Myself
+    wait 1s
+    entries bob
+    """
+  stdout = """
+    Entries on ann at 3s:
+    1 across at 1,1 OX: Steer
+    2 across at 1,7 GO: Board game
+    Set aside: across at 1,1 OXEYEDGO: Still whole
+    Set aside: across at 1,4 YE: Thou
+    Clued: 2 of 2.
+
+    Entries on bob at 4s:
+    1 across at 1,1 OX: Steer
+    2 across at 1,4 ME: Myself
+    3 across at 1,7 GO: Board game
+    Set aside: across at 1,1 OXEYEDGO: Still whole
+    Set aside: across at 1,4 YE: Thou
+    Clued: 3 of 3.
+
+
+    """
+  expect run_script(input) == CommandResult { stdout }
+}
+
+test "a word can't be clued on a node that it hasn't reached" with scenarios {
+  input = """
+    grid 2 2
+    nodes ann bob
+    type ann 1 1 AT
+    entries bob
+    clue bob 1 across Located in
+    entries bob
+    """
+  stdout = """
+    Entries on bob at 0s:
+    1 across at 1,1 ..
+    3 across at 2,1 ..
+    1 down at 1,1 ..
+    2 down at 1,2 ..
+    Clued: 0 of 4.
+
+
+    """
+  expect run_script(input) == mistake_at(5, "that entry has an empty square", stdout)
+}
+
 test "a clue is set aside while its entry is gone, and returns with it" with scenarios {
   input = """
     grid 1 5
@@ -255,6 +248,41 @@ test "a clue is set aside while its entry is gone, and returns with it" with sce
     1 across at 1,1 CRANE: Wading bird
     Set aside: across at 1,2 RAN: Sprinted
     Clued: 1 of 1.
+
+
+    """
+  expect run_script(input) == CommandResult { stdout }
+}
+
+test "a clue that's removed while it's set aside doesn't return with its word" with scenarios {
+  input = """
+    grid 1 3
+    nodes ann bob
+    type ann 1 1 CAT
+    wait 1s
+    split ann
+    type bob 1 2 O
+    clue bob 1 across Camp bed
+    wait 1s
+    clue ann 1 across Mouser
+    heal
+    wait 2s
+    entries ann
+    unclue bob 1 1 cat across
+    type bob 1 2 A
+    wait 1s
+    entries ann
+    """
+  stdout = """
+    Entries on ann at 4s:
+    1 across at 1,1 COT: Camp bed
+    Set aside: across at 1,1 CAT: Mouser
+    Clued: 1 of 1.
+
+    Entries on ann at 5s:
+    1 across at 1,1 CAT
+    Set aside: across at 1,1 COT: Camp bed
+    Clued: 0 of 1.
 
 
     """
@@ -298,63 +326,6 @@ test "a later clue wins everywhere, despite crashes and a slow clock" with scena
   expect run_script(input) == CommandResult { stdout }
 }
 
-test "a word can't be clued on a node that it hasn't reached" with scenarios {
-  input = """
-    grid 2 2
-    nodes ann bob
-    type ann 1 1 AT
-    entries bob
-    clue bob 1 across Located in
-    entries bob
-    """
-  stdout = """
-    Entries on bob at 0s:
-    1 across at 1,1 ..
-    3 across at 2,1 ..
-    1 down at 1,1 ..
-    2 down at 1,2 ..
-    Clued: 0 of 4.
-
-
-    """
-  expect run_script(input) == mistake_at(5, "that entry has an empty square", stdout)
-}
-
-test "a clue that's removed while it's set aside doesn't return with its word" with scenarios {
-  input = """
-    grid 1 3
-    nodes ann bob
-    type ann 1 1 CAT
-    wait 1s
-    split ann
-    type bob 1 2 O
-    clue bob 1 across Camp bed
-    wait 1s
-    clue ann 1 across Mouser
-    heal
-    wait 2s
-    entries ann
-    unclue bob 1 1 cat across
-    type bob 1 2 A
-    wait 1s
-    entries ann
-    """
-  stdout = """
-    Entries on ann at 4s:
-    1 across at 1,1 COT: Camp bed
-    Set aside: across at 1,1 CAT: Mouser
-    Clued: 1 of 1.
-
-    Entries on ann at 5s:
-    1 across at 1,1 CAT
-    Set aside: across at 1,1 COT: Camp bed
-    Clued: 0 of 1.
-
-
-    """
-  expect run_script(input) == CommandResult { stdout }
-}
-
 test "a clue and its removal are stamped, traced and counted as edits" with scenarios {
   input = """
     grid 2 1
@@ -386,11 +357,7 @@ test "a clue and its removal are stamped, traced and counted as edits" with scen
   expect trace_script(input) == CommandResult { stdout }
 }
 
-test "the example of clues ends with a fully clued puzzle, and nothing set aside" with scenarios {
-  result = run_file(clues)
-  expect result.exit_code == 0 and result.stdout.count("Set aside") == 2
-  expect result.stdout.ends_with("3 down at 1,3 BET: Wager\nClued: 6 of 6.\n\n")
-}
+// ---- Previews ----
 
 test "a preview draws a lattice's gaps as blocks" with scenarios {
   input = """
@@ -568,6 +535,37 @@ test "a badly written preview is refused before anything is played" with scenari
   expect run_script(input) == mistake_at(4, "expected `preview NODE`")
 }
 
+// ---- Comments and carriage returns ----
+
+test "a comment begins a line or follows white space, and may have a # anywhere" with scenarios {
+  input = """
+    #first
+    grid 3 7 # small
+    nodes ann bob\t# two#three
+      # indented
+    type ann 1 1 CAT #DOG
+    block ann 1 4 # C# is fine here
+    show
+    """
+  stdout = """
+    At 0s:
+    ann              bob
+    C A T # . . .    . . . . . . .
+    . . . . . . .    . . . . . . .
+    . . . # . . .    . . . . . . .
+
+
+    """
+  expect run_script(input) == CommandResult { stdout }
+}
+
+test "a # inside a word is refused before anything is played" with scenarios {
+  message = "a comment needs a space before its `#`"
+  input = "grid 3 7\nnodes ann bob\nshow\ntype ann 1 1 CAT#DOG\nshow\n"
+  expect run_script(input) == mistake_at(4, message)
+  expect run_script("grid 3 7\nnodes ann bob#2 cy # three people\nshow\n") == mistake_at(2, message)
+}
+
 test "a command after a lone carriage return is refused before anything is played" with scenarios {
   clued = "grid 1 3\r\nnodes ann\r\ntype ann 1 1 CAT\r\nentries ann\r\nclue ann 1 across Pet"
   (input, line) = each(
@@ -577,15 +575,6 @@ test "a command after a lone carriage return is refused before anything is playe
     ("grid 1 3\nnodes ann\rsettle\n", 2),
   )
   message = "text follows a carriage return, but only a line feed ends a line"
-  expect run_script(input) == mistake_at(line, message)
-}
-
-test "typing a direction with no word is refused before anything is played" with scenarios {
-  (input, line, word) = each(
-    ("grid 5 5\nnodes ann\ntype ann 1 1 CRANE\npreview ann\ntype ann 1 1 down\n", 5, "down"),
-    ("grid 1 6\nnodes ann\npreview ann\ntype ann 1 1 across # no word\n", 4, "across"),
-  )
-  message = "expected letters before `{word}`; if that's the word to type, write it in capitals"
   expect run_script(input) == mistake_at(line, message)
 }
 
@@ -622,49 +611,76 @@ test "DOWN and ACROSS can be typed, and white space may follow a carriage return
   expect run_script(input) == CommandResult { stdout }
 }
 
-test "a clue goes by its node's numbers as they are after each change" with scenarios {
-  input = """
-    grid 1 8
-    nodes ann bob
-    type ann 1 1 OXEYEDGO
-    clue ann 1 across Whole row
-    wait 1s
-    split ann
-    block bob 1 3
-    clue bob 2 across Thou
-    clue ann 1 across Still whole
-    heal
-    wait 1s
-    clue ann 3 across Leave
-    block bob 1 4
-    wait 1s
-    clue ann 2 across Board game
-    crash ann
-    restart ann
-    clue ann 1 across Steer
-    entries ann
-    type ann 1 4 M
-    clue ann 2 across Myself
-    wait 1s
-    entries bob
-    """
-  stdout = """
-    Entries on ann at 3s:
-    1 across at 1,1 OX: Steer
-    2 across at 1,7 GO: Board game
-    Set aside: across at 1,1 OXEYEDGO: Still whole
-    Set aside: across at 1,4 YE: Thou
-    Clued: 2 of 2.
+// ---- Other mistakes ----
 
-    Entries on bob at 4s:
-    1 across at 1,1 OX: Steer
-    2 across at 1,4 ME: Myself
-    3 across at 1,7 GO: Board game
-    Set aside: across at 1,1 OXEYEDGO: Still whole
-    Set aside: across at 1,4 YE: Thou
-    Clued: 3 of 3.
+test "each failure has its message and exit code" with scenarios {
+  // Nothing is played until the whole script has been read.
+  expect run_script("grid 1 1\nnodes a\nshow\nblock a 2 1")
+    == mistake_at(4, "there's no square at row 2, column 1")
 
+  expect run_script("grid 1 1\nnodes a\ncrash a\nblock a 1 1") == mistake_at(4, "that node is down")
+  expect run_tool("play x")
+    == CommandResult { exit_code: 2, stderr: "crossword: \"x\": no such file or folder\n" }
+  expect run_tool("").exit_code == 2
+}
 
-    """
-  expect run_script(input) == CommandResult { stdout }
+test "typing off the bottom is refused before anything is played" with scenarios {
+  expect run_script("grid 3 5\nnodes ann\nentries ann\ntype ann 2 1 CAT down\n")
+    == mistake_at(4, "CAT runs off the grid")
+}
+
+test "typing a direction with no word is refused before anything is played" with scenarios {
+  (input, line, word) = each(
+    ("grid 5 5\nnodes ann\ntype ann 1 1 CRANE\npreview ann\ntype ann 1 1 down\n", 5, "down"),
+    ("grid 1 6\nnodes ann\npreview ann\ntype ann 1 1 across # no word\n", 4, "across"),
+  )
+  message = "expected letters before `{word}`; if that's the word to type, write it in capitals"
+  expect run_script(input) == mistake_at(line, message)
+}
+
+// ---- Limits ----
+
+test "a script with too large a grid or too many nodes is refused" with scenarios {
+  for grid in ["3 1001", "1001 3", "100000 100000", "3 99999999999999999999"] {
+    expect run_script("grid {grid}\nnodes ann bob\nshow\n")
+      == mistake_at(1, "a grid can have at most 1000 rows and 1000 columns")
+  }
+
+  expect run_script("grid 3 3\n{nodes_line(101)}\nshow\n")
+    == mistake_at(2, "there can be at most 100 nodes")
+}
+
+test "`random` refuses too large a grid or too many nodes, even with --script" with scenarios {
+  (option, limit) = each(("--rows", 1000), ("--columns", 1000), ("--nodes", 100))
+  expect run_tool("random {option} {limit + 1}{each("", " --script")}") == CommandResult {
+    exit_code: 2,
+    stderr: "crossword: {option} must be at most {limit} (see --help)\n",
+  }
+}
+
+test "random's help gives the limits" with scenarios {
+  (option, limit) = each(("--rows", 1000), ("--columns", 1000), ("--nodes", 100))
+  help = run_tool("random --help").stdout
+  expect help.lines().any(line => line.contains(option) and line.contains("(at most {limit})"))
+}
+
+test "the largest grid can be played on the most nodes" with scenarios {
+  input = "grid 1000 1000\n{nodes_line(100)}\ntype n100 1000 998 CAT\nwait 1s\n"
+  expect run_script(input) == CommandResult {}
+}
+
+// ---- Random runs ----
+
+test "a random run is the same as playing its script, and depends on the seed" with scenarios {
+  run = run_tool("--trace random --seed 5 --edits 20")
+  expect run.exit_code == 0 and run.stdout.contains("all copies are identical")
+
+  input = run_tool("random --seed 5 --edits 20 --script").stdout
+  expect trace_script(input) == run
+  expect run_tool("--trace random --seed 6 --edits 20") != run
+}
+
+test "a setting that's out of range is refused" with scenarios {
+  option = each("--nodes 0", "--rows 0", "--edits -1", "--loss 101", "--delay=-1s")
+  expect run_tool("random {option}").exit_code == 2
 }
