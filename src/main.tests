@@ -48,6 +48,125 @@ test "the example of clues ends with a fully clued puzzle, and nothing set aside
 
 // ---- Sharing edits ----
 
+test "a later letter or clear removes just its own pair of blocks" with scenarios {
+  input = """
+    grid 2 3
+    nodes ann bob
+    split ann
+    type ann 1 1 CAT
+    wait 1s
+    block bob 2 3
+    block bob 2 1
+    wait 1s
+    type ann 1 3 B
+    show
+    heal
+    wait 1s
+    clear ann 2 3
+    show
+    """
+  stdout = """
+    At 2s:
+    ann      bob
+    C A B    # . #
+    . . .    # . #
+
+    At 3s:
+    ann      bob
+    C A B    # A B
+    . . .    . . #
+
+
+    """
+  expect run_file(input) == CommandResult { stdout }
+}
+
+test "a tie goes to the node that's listed later, and erasing leaves a block" with scenarios {
+  input = """
+    grid 1 3
+    nodes zoe abe
+    block abe 1 3
+    type zoe 1 1 A
+    type abe 1 2 Y
+    type zoe 1 2 X
+    wait 1s
+    erase zoe 1 1
+    show
+    clear zoe 1 1
+    wait 1s
+    show
+    """
+  stdout = """
+    At 1s:
+    zoe      abe
+    # Y #    # Y #
+
+    At 2s:
+    zoe      abe
+    . Y .    . Y .
+
+
+    """
+  expect run_script(input) == CommandResult { stdout }
+}
+
+test "a fast clock's block beats a letter that didn't see it, but not one that did" with scenarios {
+  input = """
+    grid 1 3
+    nodes ann bob
+    clock ann 1h
+    split ann
+    block ann 1 1
+    wait 5s
+    type bob 1 3 Z
+    heal
+    wait 1s
+    show
+    type bob 1 1 Q
+    wait 1s
+    show
+    """
+  stdout = """
+    At 6s:
+    ann      bob
+    # . #    # . #
+
+    At 7s:
+    ann      bob
+    Q . Z    Q . Z
+
+
+    """
+  expect run_script(input) == CommandResult { stdout }
+}
+
+test "an edit is passed on to a node that was cut off, though its author is down" with scenarios {
+  input = """
+    grid 1 3
+    nodes ann bob cy
+    split cy
+    type ann 1 1 CAT
+    wait 1s
+    crash ann
+    show
+    heal
+    wait 1s
+    show
+    """
+  stdout = """
+    At 1s:
+    ann (down)    bob      cy
+                  C A T    . . .
+
+    At 2s:
+    ann (down)    bob      cy
+                  C A T    C A T
+
+
+    """
+  expect run_script(input) == CommandResult { stdout }
+}
+
 test "a trace has every event, and a node that's down shows nothing" with scenarios {
   input = """
     grid 1 3
@@ -78,6 +197,35 @@ test "a trace has every event, and a node that's down shows nothing" with scenar
     At 200ms:
     ann      bob
     # . #    # . #
+
+
+    """
+  expect trace_script(input) == CommandResult { stdout }
+}
+
+test "a lost offer is made again, and each copy of a repeat is answered" with scenarios {
+  input = """
+    grid 1 1
+    nodes ann bob
+    delay 0s
+    loss 100
+    type ann 1 1 A
+    wait 50ms
+    loss 0
+    repeat 100
+    settle
+    """
+  stdout = """
+           0s  ann types A at 1,1, stamped 0s+0
+           0s  ann > bob: offer of 1 edit is lost
+        100ms  ann > bob: offer of 1 edit arrives
+        100ms  ann > bob: offer of 1 edit arrives
+        100ms  bob > ann: receipt for 1 edit arrives
+        100ms  bob > ann: receipt for 1 edit arrives
+        100ms  bob > ann: receipt for 1 edit arrives
+        100ms  bob > ann: receipt for 1 edit arrives
+    Settled at 200ms, and all copies are identical.
+    So far: 1 edit, 0 crashes, 4 messages sent, 3 repeated, 1 dropped.
 
 
     """
@@ -624,6 +772,30 @@ test "each failure has its message and exit code" with scenarios {
   expect run_tool("").exit_code == 2
 }
 
+test "settling while every message is lost stops the run" with scenarios {
+  input = """
+    grid 3 3
+    nodes ann bob
+    loss 100%
+    type ann 1 1 CAT
+    type ann 1 1 COW down
+    preview ann
+    settle
+    preview bob
+    """
+  stdout = """
+    Preview on ann at 0s:
+    C A T
+    O # .
+    W . .
+    Black: 1 of 9.
+
+
+    """
+  expect run_script(input)
+    == mistake_at(7, "the nodes can't settle while every message is lost", stdout)
+}
+
 test "typing off the bottom is refused before anything is played" with scenarios {
   expect run_script("grid 3 5\nnodes ann\nentries ann\ntype ann 2 1 CAT down\n")
     == mistake_at(4, "CAT runs off the grid")
@@ -636,6 +808,11 @@ test "typing a direction with no word is refused before anything is played" with
   )
   message = "expected letters before `{word}`; if that's the word to type, write it in capitals"
   expect run_script(input) == mistake_at(line, message)
+}
+
+test "a wrong square is reported before a forgotten word" with scenarios {
+  expect run_script("grid 3 3\nnodes ann\nshow\ntype ann 4 1 down\n")
+    == mistake_at(4, "there's no square at row 4, column 1")
 }
 
 // ---- Limits ----
@@ -678,6 +855,26 @@ test "a random run is the same as playing its script, and depends on the seed" w
   input = run_tool("random --seed 5 --edits 20 --script").stdout
   expect trace_script(input) == run
   expect run_tool("--trace random --seed 6 --edits 20") != run
+}
+
+test "a random script that loses every message turns the loss off to settle" with scenarios {
+  options = "--seed 9 --nodes 2 --rows 2 --columns 3 --edits 0 --skew 0s --loss 100"
+  stdout = """
+    grid 2 3
+    nodes node1 node2
+    seed 9
+    loss 100%
+    repeat 10%
+    delay 300ms
+    clock node1 0s
+    clock node2 0s
+    show
+    loss 0%
+    settle
+    show
+
+    """
+  expect run_tool("random {options} --script") == CommandResult { stdout }
 }
 
 test "a setting that's out of range is refused" with scenarios {
