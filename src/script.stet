@@ -151,35 +151,77 @@ fn parse_nodes(words: [Str]) -> List<Text> {
   names.into_list()
 }
 
+// A line gives one command, except that `type` gives an edit for each letter.
 fn Script.parse_line(self, words: [Str]) -> List<Command> {
-  match words {
-    ["show"] => [:show]
-    ["entries", name] => [:entries(@node(name))]
-    ["preview", name] => [:preview(@node(name))]
-    ["type", name, row, column, word] => {
-      (id, first) = (@node(name), @square(row, column))
-      if Direction.from_name(word) is not none {
-        fail invalid(
-          "expected letters before `{word}`; if that's the word to type, write it in capitals"
-        )
-      }
+  step: Step = match words {
+    ["show"] => return [:show]
+    ["entries", name] => return [:entries(@node(name))]
+    ["preview", name] => return [:preview(@node(name))]
+    ["type", name, row, column, word, ..] if words.size <= 6 =>
+      return @parse_typing(@node(name), @square(row, column), word, words.get(5))
+    ["erase", name, row, column] => :make_edit(@node(name), @square(row, column), :erase)
+    ["block", name, row, column] => :make_edit(@node(name), @square(row, column), :block)
+    ["clear", name, row, column] => :make_edit(@node(name), @square(row, column), :clear)
+    ["clue", name, number, direction, _, ..] => :clue(
+      @node(name),
+      parse_entry_number(number),
+      parse_direction(direction),
+      words[4..].join(" "),
+    )
+    ["unclue", name, row, column, word, direction] =>
+      @parse_unclue(@node(name), @square(row, column), parse_direction(direction), word)
+    ["crash", name] => :crash(@node(name))
+    ["restart", name] => :restart(@node(name))
+    ["clock", name, offset] => :set_clock(@node(name), parse_duration(offset))
+    ["split", _, ..] => :split(words[1..].map(name => @node(name)))
+    ["heal"] => :heal
+    ["seed", seed] =>
+      :set_seed(seed.to_u64() else fail invalid("{seed} isn't a number from 0 to 2^64 - 1"))
+    ["loss", percent] => :set_loss(parse_percent(percent))
+    ["repeat", percent] => :set_repeat(parse_percent(percent))
+    ["delay", span] => :set_delay(parse_span(span))
+    ["wait", span] => :wait(parse_span(span))
+    ["settle"] => :settle
+    else => fail invalid(usage(words[0]))
+  }
 
-      @parse_typing(id, first, :across, word)
-    }
-    ["type", name, row, column, word, direction] =>
-      @parse_typing(@node(name), @square(row, column), parse_direction(direction), word)
-    else => [:step(@parse_step(words))]
+  [:step(step)]
+}
+
+// What to say about a line that has none of the forms above.
+fn usage(command: Str) -> Text {
+  match command {
+    "type" => "expected `type NODE ROW COLUMN LETTERS [across|down]`"
+    "erase" | "block" | "clear" => "expected `{command} NODE ROW COLUMN`"
+    "crash" | "restart" | "entries" | "preview" => "expected `{command} NODE`"
+    "clue" => "expected `clue NODE NUMBER across|down TEXT`"
+    "unclue" => "expected `unclue NODE ROW COLUMN WORD across|down`"
+    "clock" => "expected `clock NODE OFFSET`"
+    "split" => "expected `split NODE...`"
+    "seed" => "expected `seed NUMBER`"
+    "loss" | "repeat" => "expected `{command} PERCENT`"
+    "delay" | "wait" => "expected `{command} TIME`"
+    "heal" | "settle" | "show" => "expected nothing after `{command}`"
+    "grid" | "nodes" => "`{command}` can only be given once"
+    else => "there's no command named {command}"
   }
 }
 
-// Each letter is a separate edit.
 fn Script.parse_typing(
   self,
   id: NodeId,
   first: Square,
-  direction: Direction,
   word: Str,
+  direction_name: Str?,
 ) -> List<Command> {
+  // In `type ann 1 1 down`, the word has probably been forgotten.
+  if direction_name is none and Direction.from_name(word) is not none {
+    fail invalid(
+      "expected letters before `{word}`; if that's the word to type, write it in capitals"
+    )
+  }
+
+  direction = parse_direction(direction_name else "across")
   var commands = List<Command>()
   for offset, letter in @letters(first, direction, word) {
     commands.push(:step(:make_edit(id, first.along(direction, offset), :write(letter))))
@@ -213,67 +255,20 @@ fn parse_direction(word: Str) -> Direction {
   Direction.from_name(word) else fail invalid("{word} isn't `across` or `down`")
 }
 
-fn Script.parse_step(self, words: [Str]) -> Step {
-  match words {
-    ["erase", name, row, column] => :make_edit(@node(name), @square(row, column), :erase)
-    ["block", name, row, column] => :make_edit(@node(name), @square(row, column), :block)
-    ["clear", name, row, column] => :make_edit(@node(name), @square(row, column), :clear)
-    ["clue", name, number, direction, _, ..] => :clue(
-      @node(name),
-      parse_entry_number(number),
-      parse_direction(direction),
-      words[4..].join(" "),
-    )
-    ["unclue", name, row, column, word, direction] =>
-      @parse_unclue(@node(name), @square(row, column), parse_direction(direction), word)
-    ["crash", name] => :crash(@node(name))
-    ["restart", name] => :restart(@node(name))
-    ["clock", name, offset] => :set_clock(@node(name), parse_duration(offset))
-    ["split", _, ..] => :split(words[1..].map(name => @node(name)))
-    ["heal"] => :heal
-    ["seed", seed] =>
-      :set_seed(seed.to_u64() else fail invalid("{seed} isn't a number from 0 to 2^64 - 1"))
-    ["loss", percent] => :set_loss(parse_percent(percent))
-    ["repeat", percent] => :set_repeat(parse_percent(percent))
-    ["delay", span] => :set_delay(parse_span(span))
-    ["wait", span] => :wait(parse_span(span))
-    ["settle"] => :settle
-    else => fail invalid(usage(words[0]))
-  }
-}
-
-fn usage(command: Str) -> Text {
-  match command {
-    "type" => "expected `type NODE ROW COLUMN LETTERS [across|down]`"
-    "erase" | "block" | "clear" => "expected `{command} NODE ROW COLUMN`"
-    "crash" | "restart" | "entries" | "preview" => "expected `{command} NODE`"
-    "clue" => "expected `clue NODE NUMBER across|down TEXT`"
-    "unclue" => "expected `unclue NODE ROW COLUMN WORD across|down`"
-    "clock" => "expected `clock NODE OFFSET`"
-    "split" => "expected `split NODE...`"
-    "seed" => "expected `seed NUMBER`"
-    "loss" | "repeat" => "expected `{command} PERCENT`"
-    "delay" | "wait" => "expected `{command} TIME`"
-    "heal" | "settle" | "show" => "expected nothing after `{command}`"
-    "grid" | "nodes" => "`{command}` can only be given once"
-    else => "there's no command named {command}"
-  }
-}
-
 fn Script.node(self, name: Str) -> NodeId {
   @names.find_where(known => known == name) else fail invalid("there's no node named {name}")
 }
 
 // A script counts rows and columns from 1.
-fn Script.square(self, row: Str, column: Str) -> Square {
-  if row.to_int() is some(down)
-      and 1 <= down <= @dimensions.rows
-      and column.to_int() is some(across)
-      and 1 <= across <= @dimensions.columns {
-    return Square { row: down - 1, column: across - 1 }
+fn Script.square(self, row_word: Str, column_word: Str) -> Square {
+  if row_word.to_int() is some(row)
+      and 1 <= row <= @dimensions.rows
+      and column_word.to_int() is some(column)
+      and 1 <= column <= @dimensions.columns {
+    return Square { row: row - 1, column: column - 1 }
   }
 
-  fail invalid("there's no square at row {row}, column {column}")
+  fail invalid("there's no square at row {row_word}, column {column_word}")
 }
 
 // A number that's too long for an Int is still well written. Like the largest Int, it's no entry's.

@@ -85,6 +85,7 @@ test mistake_in {
 fn mistake_in_line(line: Str) -> Text { mistake_in(header + line).trim_prefix("3: ") }
 
 test mistake_in_line {
+  "type ann 1 1 a down down"  => "expected `type NODE ROW COLUMN LETTERS [across|down]`"
   "clue ann 1 across \t"      => "expected `clue NODE NUMBER across|down TEXT`"
   "clue cy 1 across Pet"      => "there's no node named cy"
   "clue ann 0 across Pet"     => "0 isn't a positive whole number"
