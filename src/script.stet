@@ -6,7 +6,8 @@ import ./grid { Dimensions, Side }
 import ./simulation { Percent, Span, Step }
 import ./stamps { NodeId }
 
-// The largest run that can be played. The nodes' own rules have no limits.
+// The largest run that can be played. The nodes' own rules have no limits. The claims below spell
+// these numbers out to pin them, so that a slip here fails a proof.
 pub const max_side = 1000
 pub const max_nodes = 100
 
@@ -38,33 +39,58 @@ pub fn parse(text: Str) -> Script {
     every line in text.lines() { not has_text_after_return(line) }
   }
 
-  var dimensions: Dimensions? = none, script: Script? = none
-  lines = text.lines()
-  for index, line in lines {
-    invariant if dimensions is some(known) { known.rows <= max_side and known.columns <= max_side }
-    invariant if script is some(started) {
-      started.dimensions == dimensions and started.names.size <= max_nodes
-    }
+  var reader = Reader { lines: text.lines() }
+  reader.read_script() catch Invalid(e) {
+    fail Mistake { line_number: reader.line_number, message: e.message }
+  }
+}
 
-    {
-      refuse_lone_return(line)
-      words = words_of(line)
-      if words.is_empty() { continue }
-      if edit script is some(started) {
-        for command in started.parse_line(words) { started.commands.push((index + 1, command)) }
-      } else if dimensions is some(known) {
-        script = Script { dimensions: known, names: parse_nodes(words), commands: [] }
-      } else {
-        dimensions = parse_grid(words)
-      }
-    } catch Invalid(e) {
-      fail Mistake { line_number: index + 1, message: e.message }
-    }
+// Goes through a script a line at a time, so the mistake that's reported is always the first.
+type Reader {
+  lines: List<Str>,
+  line_number: Size = 0,  // of the line that was read last, which may be past the end
+}
+
+// Whether none of the lines that have been read has text after a carriage return.
+spec fn Reader.is_clean(self) -> Bool {
+  every at, line in @lines { at >= @line_number or not has_text_after_return(line) }
+}
+
+fn Reader.read_script(edit self) -> Script {
+  proved require @is_clean()
+  claim @lines == old @lines
+  claim if succeeds { @is_clean() and @line_number > @lines.size }
+
+  dimensions = parse_grid(@header_words())
+  names = parse_nodes(@header_words())
+  var script = Script { dimensions, names, commands: [] }
+  while @next_words() is some(words) {
+    for command in script.parse_line(words) { script.commands.push((@line_number, command)) }
   }
 
-  script else fail Mistake {
-    line_number: lines.size + 1,
-    message: "a script has to begin with `grid` and `nodes`",
+  script
+}
+
+fn Reader.header_words(edit self) -> List<Str> {
+  proved require @is_clean()
+
+  @next_words() else fail invalid("a script has to begin with `grid` and `nodes`")
+}
+
+// The words of the next line that has any.
+fn Reader.next_words(edit self) -> List<Str>? {
+  proved require @is_clean()
+  claim @lines == old @lines
+  claim if succeeds {
+    @is_clean() and (result is none) == (@line_number > @lines.size)
+  }
+
+  loop {
+    @line_number += 1
+    line = try @lines.get(@line_number - 1)
+    refuse_lone_return(line)
+    words = words_of(line)
+    if not words.is_empty() { return words }
   }
 }
 
@@ -115,7 +141,7 @@ fn without_comment(line: Str) -> Str {
 }
 
 fn parse_grid(words: [Str]) -> Dimensions {
-  claim if succeeds { result.rows <= max_side and result.columns <= max_side }
+  claim if succeeds { result.rows <= 1000 and result.columns <= 1000 }
 
   ["grid", rows, columns] = words else fail invalid("expected `grid ROWS COLUMNS`")
   Dimensions { rows: parse_side(rows), columns: parse_side(columns) }
@@ -139,7 +165,7 @@ fn is_positive_number(word: Str) -> Bool {
 }
 
 fn parse_nodes(words: [Str]) -> List<Text> {
-  claim if succeeds { result.size <= max_nodes }
+  claim if succeeds { result.size <= 100 }
 
   ["nodes", _, ..] = words else fail invalid("expected `nodes NAME...`")
   if words[1..].size > max_nodes { fail invalid("there can be at most {max_nodes} nodes") }
