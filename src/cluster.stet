@@ -153,8 +153,8 @@ pub fn Cluster.new(node_count: Size, dimensions: Dimensions) -> Cluster {
   Cluster { dimensions, machines }
 }
 
-// This changes only how far the node has numbered its grid.
-pub fn Cluster.find_answer(
+// Returns what the node's entry spells. This changes only how far the node has numbered its grid.
+pub fn Cluster.count_to_answer(
   edit self,
   id: NodeId,
   number: EntryNumber,
@@ -162,7 +162,7 @@ pub fn Cluster.find_answer(
 ) -> Answer? {
   require id < @machines.size and @machines[id].is_up
 
-  @machines[id].node.find_answer(number, direction)
+  @machines[id].node.count_to_answer(number, direction)
 }
 
 // Like the other steps, this returns the messages that it sent. The new edit ends the history.

@@ -2,7 +2,7 @@
 // squares, so a change in the grid never has to move or remove a clue.
 part proofs/entries
 
-import ./edits { Answer, Direction, Square }
+import ./edits { Answer, Direction, Edit, Square }
 import ./grid { Content, Grid }
 
 pub type EntryNumber = Int where it >= 1
@@ -43,7 +43,21 @@ pub fn Numbering.new() -> Numbering {
   Numbering { squares: [], next: Square { row: 0, column: 0 } }
 }
 
-pub fn Numbering.has_begun(self) -> Bool { @next != Square { row: 0, column: 0 } }
+fn Numbering.has_begun(self) -> Bool { @next != Square { row: 0, column: 0 } }
+
+// `Grid.merge`, which also forgets the grid's remembered numbers if a block comes or goes.
+pub fn merge_numbered(edit grid: Grid, edit numbering: Numbering, change: Edit) -> Bool {
+  proved require numbering.is_right_for(grid)
+  claim numbering.is_right_for(grid)
+
+  // With no numbers to forget, skip the lookups.
+  if not numbering.has_begun() { return grid.merge(change) }
+
+  was_black = grid.is_black(change.square)
+  is_news = grid.merge(change)
+  if is_news and grid.is_black(change.square) != was_black { numbering = Numbering() }
+  is_news
+}
 
 // Carries on as far as the number `last` if that's given, or else to the end of the grid.
 fn Numbering.count_to(edit self, grid: Grid, last: Int?) {
@@ -98,8 +112,9 @@ fn answer_at(grid: Grid, first: Square, direction: Direction) -> Answer? {
   Answer { first, direction, word }
 }
 
-// What the entry with this number and direction spells, if there is one.
-pub fn Numbering.find_answer(
+// Counts on as far as this number, and remembers where it got to. Returns what the entry with that
+// number and direction spells, if there is one.
+pub fn Numbering.count_to_answer(
   edit self,
   grid: Grid,
   number: EntryNumber,

@@ -5,7 +5,7 @@
 // offering it until that peer sends a receipt or a later edit replaces it. So an edit gets around a
 // broken link, and outlives its author's crash, and nodes that agree send nothing.
 import ./edits { Action, Answer, Direction, Edit, Square }
-import ./entries { EntryNumber, Numbering }
+import ./entries { EntryNumber, Numbering, merge_numbered }
 import ./grid { Dimensions, Grid }
 import ./stamps { NodeId, Stamp, next_stamp }
 
@@ -125,11 +125,11 @@ pub fn Node.start(id: NodeId, node_count: Size, dimensions: Dimensions, journal:
   node
 }
 
-// What the entry with this number and direction spells, if there is one.
-pub fn Node.find_answer(edit self, number: EntryNumber, direction: Direction) -> Answer? {
+// Numbers the grid as far as this entry, remembers those numbers, and returns what it spells.
+pub fn Node.count_to_answer(edit self, number: EntryNumber, direction: Direction) -> Answer? {
   claim identical(self, Node { ..old self, numbering: @numbering })
 
-  @numbering.find_answer(@grid, number, direction)
+  @numbering.count_to_answer(@grid, number, direction)
 }
 
 // Makes an edit for the person at this node. `now` is what the node's own clock says.
@@ -280,11 +280,8 @@ fn Node.take_in(edit self, change: Edit) -> Bool {
     }
   }
 
-  // Only a block that comes or goes changes the numbers. With none to forget, skip the lookups.
-  has_numbers = @numbering.has_begun()
-  was_black = has_numbers and @grid.is_black(change.square)
-  if not @grid.merge(change) { return false }
-  if has_numbers and @grid.is_black(change.square) != was_black { @numbering = Numbering() }
+  is_news = merge_numbered(edit @grid, edit @numbering, change)
+  if not is_news { return false }
 
   // An edit that isn't news lost to a later one, so the clock is already past it.
   @latest = max(@latest else change.stamp, change.stamp)

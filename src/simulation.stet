@@ -135,7 +135,7 @@ fn Simulation.clue<E>(
   }
 
   if not @is_up(id) { fail Refusal.node_is_down }
-  answer = @cluster.find_answer(id, number, direction) else fail Refusal.no_such_entry
+  answer = @cluster.count_to_answer(id, number, direction) else fail Refusal.no_such_entry
   if answer.word.has('.') { fail Refusal.unfilled_entry }
   clue = ClueChange { direction, word: answer.word, text }
   @make_edit(id, answer.first, :set_clue(Frozen.of(clue)), watch)
