@@ -12,6 +12,7 @@ pub type Display {
   starts: List<Size>,             // for each node, the byte at which its grid starts in every row
 }
 
+// The names have to be safe to print already.
 pub fn Display.new(cluster: Cluster, names: [Text]) -> Display {
   require names.size == cluster.machines.size
   spec rows = cluster.dimensions.rows
@@ -64,11 +65,8 @@ pub fn Display.new(cluster: Cluster, names: [Text]) -> Display {
   Display { heading: heading.trim_end(), rows: lines, starts }
 }
 
-// A table of one cell has the text with anything that could disturb a terminal taken out.
-pub fn printable(text: Str) -> Text { unicode.format_table([["{text}"]], []).trim_suffix("\n") }
-
 fn title(name: Str, is_up: Bool) -> Text {
-  printable(if is_up { "{name}" } else { "{name} (down)" })
+  if is_up { "{name}" } else { "{name} (down)" }
 }
 
 // A node that's down shows no grid.

@@ -1,30 +1,28 @@
-// Plays a script on a simulation, and puts what happens into words.
-import time
-import ./cluster { quiet_nodes_agree }
-import ./display { Display, printable }
-import ./edits { Answer, Edit, Square }
-import ./entries { list_entries, list_set_aside }
-import ./grid { Grid }
-import ./node { Message }
+// Plays a script on a simulation. What it prints is worded in wording.stet.
+import ./cluster { Cluster, quiet_nodes_agree }
 import ./script { Mistake, Script }
-import ./simulation { Event, Refusal, Simulation }
+import ./simulation { Refusal, Simulation }
+import ./wording
 
 // Gives `print` whole lines. With `is_traced`, they include one for every event.
 pub fn play<E>(script: Script, is_traced: Bool, print: fn(Str) fails E) {
-  names = script.names.map(name => printable(name))
+  names = script.names.map(name => wording.printable(name))
   var simulation = Simulation(names.size, script.dimensions)
   for (line_number, command) in script.commands {
     {
       match command {
-        :show => print(grids(simulation, names))
-        :entries(id) => print(entry_list(simulation.grid(id), names[id], simulation.now))
-        :preview(id) => print(preview(simulation.grid(id), names[id], simulation.now))
+        :show => print(wording.grids(simulation, names))
+        :entries(id) => print(wording.entry_list(simulation.grid(id), names[id], simulation.now))
+        :preview(id) => print(wording.preview(simulation.grid(id), names[id], simulation.now))
         :step(step) => {
           simulation.run(step, (state, event) => if is_traced {
-            print("{since_start(state.now).pad_start(9)}  {describe(event, names)}\n")
+            print(wording.trace_line(event, names, state.now))
           })
 
-          if step is :settle { print(verdict(simulation)) }
+          if step is :settle {
+            confirm_agreement(simulation.cluster)
+            print(wording.settled(simulation))
+          }
         }
       }
     } catch Refusal(refusal) {
@@ -33,99 +31,11 @@ pub fn play<E>(script: Script, is_traced: Bool, print: fn(Str) fails E) {
   }
 }
 
-fn since_start(moment: Moment) -> Text { time.format_duration(moment - Moment.epoch()) }
-fn place(square: Square) -> Text { "{square.row + 1},{square.column + 1}" }
-
-// Every node's grid, side by side.
-fn grids(simulation: Simulation, names: [Text]) -> Text {
-  shown = Display(simulation.cluster, names)
-  "At {since_start(simulation.now)}:\n{shown.heading}\n{shown.rows.join("\n")}\n\n"
-}
-
-fn preview(grid: Grid, name: Str, now: Moment) -> Text {
-  drawn = grid.preview().join("\n")
-  squares = grid.dimensions.rows * grid.dimensions.columns
-  "Preview on {name} at {since_start(now)}:\n{drawn}\nBlack: {drawn.count("#")} of {squares}.\n\n"
-}
-
-fn entry_list(grid: Grid, name: Str, now: Moment) -> Text {
-  entries = list_entries(grid)
-  var text = "Entries on {name} at {since_start(now)}:\n"
-  for entry in entries {
-    text.add("{entry.number} {describe_answer(entry.answer, entry.clue)}\n")
-  }
-
-  for (answer, clue) in list_set_aside(grid) {
-    text.add("Set aside: {describe_answer(answer, clue)}\n")
-  }
-
-  text.add("Clued: {entries.count(entry => entry.clue is not none)} of {entries.size}.\n\n")
-  text
-}
-
-fn describe_answer(answer: Answer, clue: Str?) -> Text {
-  heading = "{answer.direction.name} at {place(answer.first)} {answer.word}"
-  if clue is some(text) { "{heading}: {printable(text)}" } else { heading }
-}
-
-fn verdict(simulation: Simulation) -> Text {
-  claim simulation.cluster.has_identical_copies()
+// Keeps `settle` honest: the run only goes on if all copies are identical.
+fn confirm_agreement(cluster: Cluster) {
+  claim cluster.has_identical_copies()
 
   // Quiet nodes are proved to agree, so there's no need to compare their squares and clues.
-  if not simulation.cluster.is_quiet() { panic("the nodes settled without going quiet") }
-  proof quiet_nodes_agree(simulation.cluster)
-
-  counts = simulation.counts
-  totals: List<Text> = [
-    simulation.cluster.history.size.with_noun("edit", "edits"),
-    counts.crashes.with_noun("crash", "crashes"),
-    "{counts.sent.with_noun("message", "messages")} sent",
-    "{counts.repeated.with_commas()} repeated",
-    "{counts.dropped.with_commas()} dropped",
-  ]
-
-  "Settled at {since_start(simulation.now)}, and all copies are identical.\nSo far: {totals.join(", ")}.\n\n"
-}
-
-fn describe(event: Event, names: [Text]) -> Text {
-  match event {
-    :edited(change) => describe_edit(change, names)
-    :crashed(id) => "{names[id]} crashes"
-    :restarted(id) => "{names[id]} restarts"
-    :carried(message, fate) => {
-      outcome = match fate {
-        :delivered => "arrives"
-        :lost => "is lost"
-        :cut_off => "is cut off"
-        :receiver_down => "finds the node down"
-      }
-
-      "{describe_message(message, names)} {outcome}"
-    }
-  }
-}
-
-fn describe_edit(change: Edit, names: [Text]) -> Text {
-  deed: Text = match change.action {
-    :write(letter) => "types {letter} at"
-    :erase => "erases"
-    :block => "blocks"
-    :clear => "clears"
-    :set_clue(clue) => {
-      verb = if clue.text is none { "unclues" } else { "clues" }
-      "{verb} {clue.word} {clue.direction.name} at"
-    }
-  }
-
-  (square, stamp) = (change.square, change.stamp)
-  "{names[stamp.author]} {deed} {place(square)}, stamped {since_start(stamp.time)}+{stamp.counter}"
-}
-
-fn describe_message(message: Message, names: [Text]) -> Text {
-  kind = match message.kind {
-    :offer => "offer of"
-    :receipt => "receipt for"
-  }
-
-  "{names[message.from]} > {names[message.to]}: {kind} {message.edits.size.with_noun("edit", "edits")}"
+  if not cluster.is_quiet() { panic("the nodes settled without going quiet") }
+  proof quiet_nodes_agree(cluster)
 }

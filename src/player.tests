@@ -2,10 +2,12 @@ import random
 import unicode
 import ./edits { Action, ClueChange, Direction, Edit, Square }
 import ./generator { Settings }
+import ./entries { list_entries }
 import ./grid { Dimensions }
 import ./model
 import ./script
 import ./simulation { Step }
+import ./wording { entry_list, grids, printable }
 
 fn output_of(parsed: Script, is_traced: Bool) -> Text {
   var output = ""
@@ -95,7 +97,8 @@ test "what's shown is a library's table of the model's grids" (
   // `lines` would drop a byte-order mark from the first name.
   laid_out = unicode.format_table(cells, [])
   lines = laid_out.trim_suffix("\n").split('\n').map(line => "{line.trim_end()}\n")
-  expect grids(simulation, people.map(person => person.name)) == "At 0s:\n{lines.join("")}\n"
+  expect grids(simulation, people.map(person => printable(person.name)))
+    == "At 0s:\n{lines.join("")}\n"
 }
 
 test "a square that begins two entries has one number, and a lone square is no entry" {
