@@ -1,3 +1,4 @@
+import ./helpers { Below3 }
 import ./model
 
 fn Cluster.lines(self, id: NodeId) -> List<Text> { @machines[id].node.grid.lines() }
@@ -53,8 +54,6 @@ test "a restart drops replaced edits from the journal, and the next one still ha
   _ = cluster.make_edit(0, corner, :clear, Moment.epoch())
   expect cluster.lines(0) == ["B . ."]
 }
-
-type Below3 = Size where it < 3
 
 // A u8 picks one of the messages in flight. Clocks jump anywhere, and often tie.
 type Event =

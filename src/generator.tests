@@ -1,4 +1,5 @@
 import ./edits { Edit }
+import ./helpers { OneToFour, Watcher }
 import ./model
 import ./script
 import ./simulation { Simulation, Step }
@@ -9,32 +10,25 @@ import ./simulation { Simulation, Step }
 fn check_run(settings: Settings) {
   parsed = script.parse(generate(settings))
   var simulation = Simulation(settings.nodes, parsed.dimensions)
-  var seen = List.filled(settings.nodes, Set<Edit>()), made = List<Edit>()
+  var watcher = Watcher(settings.nodes), made = List<Edit>()
   var offsets = List.filled(settings.nodes, 0s)
   for (_, command) in parsed.commands {
     :step(step) = command else continue
     if step is :set_clock(id, offset) { offsets[id] = offset }
     simulation.run(step, (state, event) => {
-      id = match event {
-        :edited(change) => {
-          (stamp, author) = (change.stamp, change.stamp.author)
-          expect seen[author].all(earlier => earlier.stamp < stamp)
-          expect (stamp.time, stamp.counter)
-            == model.expected_stamp(state.now + offsets[author], seen[author].keys())
-          seen[author].add(change)
-          made.push(change)
-          author
-        }
-        :carried(message, fate) => {
-          if fate is :delivered { seen[message.to].extend(message.edits) }
-          message.to
-        }
-        :crashed(id) | :restarted(id) => id
+      if event is :edited(change) {
+        (stamp, author) = (change.stamp, change.stamp.author)
+        seen = watcher.seen_by(author)
+        expect seen.all(earlier => earlier.stamp < stamp)
+        expect (stamp.time, stamp.counter)
+          == model.expected_stamp(state.now + offsets[author], seen)
+        made.push(change)
       }
 
+      id = watcher.record(event)
       lines = state.cluster.machines[id].node.grid.lines()
       expect model.is_symmetric(lines)
-      expect lines == model.expected_lines(settings.rows, settings.columns, seen[id].keys())
+      expect lines == model.expected_lines(settings.rows, settings.columns, watcher.seen_by(id))
     })
   }
 
@@ -43,13 +37,11 @@ fn check_run(settings: Settings) {
   for machine in simulation.cluster.machines { expect machine.node.grid.lines() == expected }
 }
 
-type Few = Int where 1 <= it <= 4
-
 test "any run follows the model at every event, and converges" (
   seed: u64,
-  nodes: Few,
-  rows: Few,
-  columns: Few,
+  nodes: OneToFour,
+  rows: OneToFour,
+  columns: OneToFour,
   faults: Percent,
   repeat: Percent,
   delay_ms: u16,
@@ -91,7 +83,7 @@ expect count_lines(Settings { edits: 100, crashes: 100 }, "crash") == 100
 
 test "a script has as many edits, crashes and splits as asked" (
   seed: u64,
-  peers: Few,
+  peers: OneToFour,
   crashes: Percent,
   splits: Percent,
 ) {

@@ -1,5 +1,6 @@
 import random
 import ./edits { Action, ClueChange, Direction }
+import ./helpers { OneToFour }
 import ./model
 import ./stamps { NodeId, Stamp }
 
@@ -93,11 +94,9 @@ test "the latest clue wins for each square, direction and word, even over a remo
   expect grid.clue(ox) == "Steer" and grid.all_clues().size == 4
 }
 
-type Short = Int where 1 <= it <= 4
-
 test "in any order, with repeats, a grid shows what the model does" (
-  rows: Short,
-  columns: Short,
+  rows: OneToFour,
+  columns: OneToFour,
   moves: List<(u8, u8, Action)>,
   seed: u32,
 ) {

@@ -1,9 +1,10 @@
 import random
 import unicode
-import ./edits { Action, ClueChange, Direction, Edit, Square }
+import ./edits { Action, ClueChange, Direction, Square }
 import ./generator { Settings }
 import ./entries { list_entries }
 import ./grid { Dimensions }
+import ./helpers { OneToFive, Watcher, run_unwatched }
 import ./model
 import ./script
 import ./simulation { Step }
@@ -64,13 +65,12 @@ test "whatever the nodes are named, nothing that's printed can disturb a termina
   expect output.count("\n") == traced(script.parse(eventful)).count("\n")
 }
 
-type Short = Int where 1 <= it <= 5
 data Person { name: Text, is_up: Bool, moves: List<(u8, u8, Action)> }
 
 // No time passes, so each node has only its own edits.
 test "what's shown is a library's table of the model's grids" (
-  rows: Short,
-  columns: Short,
+  rows: OneToFive,
+  columns: OneToFive,
   first: Person,
   others: List<Person>,
 ) {
@@ -80,12 +80,10 @@ test "what's shown is a library's table of the model's grids" (
   for id, person in people {
     for (row, column, action) in person.moves {
       square = Square { row: Int(row) % rows, column: Int(column) % columns }
-      simulation.run(:make_edit(id, square, action), (_, _) => {})
+      run_unwatched(edit simulation, :make_edit(id, square, action))
     }
 
-    if not person.is_up {
-      simulation.run(:crash(id), (_, _) => {})
-    }
+    if not person.is_up { run_unwatched(edit simulation, :crash(id)) }
 
     cells[0].push(if person.is_up { "{person.name}  " } else { "{person.name} (down)  " })
     own = simulation.cluster.history.filter(change => change.stamp.author == id)
@@ -126,14 +124,14 @@ test "a node that's down has no list" {
 }
 
 test "after any edit, a node lists the model's entries" (
-  rows: Short,
-  columns: Short,
+  rows: OneToFive,
+  columns: OneToFive,
   moves: List<(u8, u8, Action)>,
 ) {
   var simulation = Simulation(1, Dimensions { rows, columns })
   for (row, column, action) in moves {
     square = Square { row: Int(row) % rows, column: Int(column) % columns }
-    simulation.run(:make_edit(0, square, action), (_, _) => {})
+    run_unwatched(edit simulation, :make_edit(0, square, action))
     expected = model.expected_list(rows, columns, simulation.cluster.history)
     expect entry_list(simulation.grid(0), "ann", simulation.now)
       == "Entries on ann at 0s:\n{expected.join("\n")}\n\n"
@@ -148,7 +146,7 @@ test "whatever the top row holds, each clue is beside its own word or else set a
     for direction in reverse Direction.all {
       for word in ["BA", "AB", "BB", "AA", "ABA", "AAA"] {
         clue = ClueChange { direction, word, text: "For {word} {direction} from {at}" }
-        simulation.run(:make_edit(0, square, :set_clue(Frozen.of(clue))), (_, _) => {})
+        run_unwatched(edit simulation, :make_edit(0, square, :set_clue(Frozen.of(clue))))
       }
     }
 
@@ -158,7 +156,7 @@ test "whatever the top row holds, each clue is beside its own word or else set a
       :write('A')
     }
 
-    simulation.run(:make_edit(0, square, action), (_, _) => {})
+    run_unwatched(edit simulation, :make_edit(0, square, action))
   }
 
   expected = model.expected_list(2, 3, simulation.cluster.history)
@@ -244,25 +242,13 @@ test "as three people clue at once through any faults, each node lists what the 
   for serial in 0..40 { text.add("{random_line(edit rng, serial)}\n") }
   parsed = script.parse(text + "settle")
 
-  var simulation = Simulation(3, parsed.dimensions), seen = List.filled(3, Set<Edit>())
+  var simulation = Simulation(3, parsed.dimensions), watcher = Watcher(3)
   for (_, command) in parsed.commands {
     :step(step) = command else continue
     edits_before = simulation.cluster.history.size
     simulation.run(step, (state, event) => {
-      id = match event {
-        :edited(change) => {
-          seen[change.stamp.author].add(change)
-          change.stamp.author
-        }
-        :carried(message, fate) => {
-          if fate is not :delivered or message.kind is :receipt { return }
-          seen[message.to].extend(message.edits)
-          message.to
-        }
-        :crashed(id) | :restarted(id) => id
-      }
-
-      expect state.list(id) == model.expected_list(2, 3, seen[id].keys())
+      id = watcher.record(event)
+      expect state.list(id) == model.expected_list(2, 3, watcher.seen_by(id))
     }) catch Refusal(_) {}  // The lines are made up blindly, so some can't be played.
 
     // A clue is accepted just if its entry is listed and filled in, and then it shows there.
@@ -283,14 +269,14 @@ test "as three people clue at once through any faults, each node lists what the 
 
 // The grid stays full, so that every entry can be clued.
 test "as two people change the blocks at once, a clue goes to the entry that its node lists" (
-  rows: Short,
-  columns: Short,
+  rows: OneToFive,
+  columns: OneToFive,
   seed: u64,
 ) {
   var simulation = Simulation(2, Dimensions { rows, columns }), rng = random.new(seed)
   squares = List.filled_by(rows * columns, at => Square { row: at / columns, column: at % columns })
   for step in squares.map(square => Step.make_edit(0, square, :write('A'))) + [:settle] {
-    simulation.run(step, (_, _) => {})
+    run_unwatched(edit simulation, step)
   }
 
   for _ in 0..60 {
@@ -303,19 +289,17 @@ test "as two people change the blocks at once, a clue goes to the entry that its
       else => [:wait(10ms)]
     }
 
-    for step in steps {
-      simulation.run(step, (_, _) => {})
-    }
+    for step in steps { run_unwatched(edit simulation, step) }
 
     (id, number, direction) = (rng.below(2), rng.between(1, 10), Direction.all[rng.below(2)])
     clue: Step = :clue(id, number, direction, "Hint")
     listed = list_entries(simulation.grid(id))
       .filter(entry => entry.number == number and entry.answer.direction == direction)
     if listed is [entry] {
-      simulation.run(clue, (_, _) => {})
+      run_unwatched(edit simulation, clue)
       expect simulation.cluster.history.last()?.answer() == entry.answer
     } else {
-      expect simulation.run(clue, (_, _) => {}) fails :no_such_entry
+      expect run_unwatched(edit simulation, clue) fails :no_such_entry
     }
   }
 }

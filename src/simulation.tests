@@ -1,3 +1,4 @@
+import ./helpers { Below3 }
 import ./model
 
 fn Simulation.lines(self, id: NodeId) -> List<Text> { @cluster.machines[id].node.grid.lines() }
@@ -182,8 +183,6 @@ test "settling outlasts timers and messages that were set off with another delay
   simulation.play([:set_delay(then), :set_loss(each(0, 90)), letter_by_1, :settle])
   expect simulation.cluster.is_quiet() and simulation.rows() == ". . A | . . A | . . A"
 }
-
-type Below3 = Size where it < 3
 
 // Unlike a made-up script, these change the network partway, and settle more than once.
 type Move =
