@@ -1,5 +1,7 @@
 // What the tests of several modules share. The model that they compare with is in model.tests.
 import ./edits { Edit }
+import ./player { play }
+import ./script { Script }
 import ./simulation { Event, Simulation, Step }
 import ./stamps { NodeId }
 
@@ -7,6 +9,15 @@ import ./stamps { NodeId }
 pub type Below3 = Size where it < 3
 pub type OneToFour = Int where 1 <= it <= 4
 pub type OneToFive = Int where 1 <= it <= 5
+
+pub fn output_of(parsed: Script, is_traced: Bool) -> Text {
+  var output = ""
+  play(parsed, is_traced, lines => output.add(lines))
+  output
+}
+
+pub fn played(text: Str) -> Text { output_of(script.parse(text), false) }
+pub fn traced(parsed: Script) -> Text { output_of(parsed, true) }
 
 pub fn run_unwatched(edit simulation: Simulation, step: Step) {
   simulation.run(step, (_, _) => {})

@@ -1,103 +1,11 @@
 import random
-import unicode
-import ./edits { Action, ClueChange, Direction, Square }
-import ./generator { Settings }
-import ./entries { list_entries }
+import ./edits { Action, ClueChange }
 import ./grid { Dimensions }
-import ./helpers { OneToFive, Watcher, run_unwatched }
+import ./helpers { OneToFive, Watcher, output_of, played, run_unwatched }
 import ./model
-import ./script
-import ./simulation { Step }
-import ./wording { entry_list, grids, printable }
-
-fn output_of(parsed: Script, is_traced: Bool) -> Text {
-  var output = ""
-  play(parsed, is_traced, lines => output.add(lines))
-  output
-}
-
-fn played(text: Str) -> Text { output_of(script.parse(text), false) }
-fn traced(parsed: Script) -> Text { output_of(parsed, true) }
-
-test "each grid is under its name, however wide that is, and a node that's down leaves a blank" {
-  expect played(
-    "grid 2 2\nnodes 花子さん a bob x\u{1b}y\ncrash a\nblock bob 1 2\ntype 花子さん 1 1 z\nshow"
-  ) == """
-    At 0s:
-    花子さん    a (down)    bob    x\u{fffd}y
-    Z .                     . #    . .
-    . .                     # .    . .
-
-
-    """
-  expect played("grid 2 2\nnodes a\ncrash a\nshow") == "At 0s:\na (down)\n\n\n\n"
-  expect played("grid 1 1\nnodes \u{feff}a b\nshow") == "At 0s:\n\u{feff}a    b\n.    .\n\n"
-}
-
-expect traced(script.parse("grid 1 1\nnodes \u{1b}[2J\ncrash \u{1b}[2J"))
-  == "       0s  \u{fffd}[2J crashes\n"
-
-// This has every kind of event, and every fate of a message.
-const eventful = """
-  grid 1 1
-  nodes a b
-  crash b
-  block a 1 1
-  wait 1s
-  show
-  split a
-  restart b
-  wait 1s
-  loss 100
-  heal
-  wait 1s
-  loss 0
-  settle
-  """
-
-test "whatever the nodes are named, nothing that's printed can disturb a terminal" (
-  first: Text,
-  second: Text,
-) {
-  output = traced(Script { ..script.parse(eventful), names: [first, second] })
-  expect output.char_list()
-    .all(character => character == '\n' or not character.is_unsafe_to_print())
-  expect output.count("\n") == traced(script.parse(eventful)).count("\n")
-}
-
-data Person { name: Text, is_up: Bool, moves: List<(u8, u8, Action)> }
-
-// No time passes, so each node has only its own edits.
-test "what's shown is a library's table of the model's grids" (
-  rows: OneToFive,
-  columns: OneToFive,
-  first: Person,
-  others: List<Person>,
-) {
-  people = [first] + others
-  var simulation = Simulation(people.size, Dimensions { rows, columns })
-  var cells = List.filled(1 + rows, List<Text>())
-  for id, person in people {
-    for (row, column, action) in person.moves {
-      square = Square { row: Int(row) % rows, column: Int(column) % columns }
-      run_unwatched(edit simulation, :make_edit(id, square, action))
-    }
-
-    if not person.is_up { run_unwatched(edit simulation, :crash(id)) }
-
-    cells[0].push(if person.is_up { "{person.name}  " } else { "{person.name} (down)  " })
-    own = simulation.cluster.history.filter(change => change.stamp.author == id)
-    for row, line in model.expected_lines(rows, columns, own) {
-      cells[1 + row].push(if person.is_up { "{line}  " } else { "" })
-    }
-  }
-
-  // `lines` would drop a byte-order mark from the first name.
-  laid_out = unicode.format_table(cells, [])
-  lines = laid_out.trim_suffix("\n").split('\n').map(line => "{line.trim_end()}\n")
-  expect grids(simulation, people.map(person => printable(person.name)))
-    == "At 0s:\n{lines.join("")}\n"
-}
+import ./script { Mistake }
+import ./simulation { Refusal, Simulation, Step }
+import ./wording { entry_list }
 
 test "a square that begins two entries has one number, and a lone square is no entry" {
   expect played("grid 3 3\nnodes ann\nblock ann 1 2\ntype ann 1 1 cat down\nwait 4s\nentries ann")
@@ -180,12 +88,6 @@ test refusal_of {
   "block ann 1 2\nclue ann 1 across In"     => "5: that node's grid has no such entry"
   "crash ann\nunclue ann 1 1 AT across"     => "5: that node is down"
   "crash ann\nclue ann 9 across In"         => "5: that node is down"
-}
-
-test "a clue prints as a name does, shown or set aside" {
-  clued = "grid 1 2\nnodes a\ntype a 1 1 OX\nclue a 1 across \u{1b}[2J\u{b}é\u{200e}\u{202e}\n"
-  lines = played("{clued}entries a\nerase a 1 1\nentries a")
-  expect lines.count("across at 1,1 OX: \u{fffd}[2J\u{fffd}é\u{fffd}\n") == 2
 }
 
 test "a removal beats an earlier clue that hasn't arrived, but not a later one" {
@@ -302,51 +204,4 @@ test "as two people change the blocks at once, a clue goes to the entry that its
       expect run_unwatched(edit simulation, clue) fails :no_such_entry
     }
   }
-}
-
-test "in a preview, an empty square that's opposite a letter is neither black nor counted" {
-  expect played("grid 1 5\nnodes ann\ntype ann 1 1 CAT\npreview ann")
-    == "Preview on ann at 0s:\nC A T . .\nBlack: 0 of 5.\n\n"
-  expect played("grid 2 3\nnodes ann\ntype ann 1 1 OX\npreview ann")
-    == "Preview on ann at 0s:\nO X #\n# . .\nBlack: 2 of 6.\n\n"
-}
-
-test "a preview has a safe name, the true time, and counts with no commas" {
-  lines = played("grid 40 30\nnodes \u{1b}\nclock \u{1b} 1h\nwait 90s\npreview \u{1b}").lines()
-  expect lines[0] == "Preview on \u{fffd} at 1m30s:" and lines[41] == "Black: 1200 of 1200."
-}
-
-// Follows each line after `nodes` with a preview on every node that's up by then.
-fn with_previews(text: Str, names: [Text]) -> Text {
-  lines = text.lines()
-  var previewed = "{lines[0]}\n{lines[1]}\n", down = Set<Text>()
-  for line in lines[2..] {
-    match line.words().list() {
-      ["crash", name] => { down.add(name) }
-      ["restart", name] => { down.swap_remove(name) }
-      ["settle"] => down.clear()
-      else => {}
-    }
-
-    previewed.add("{line}\n")
-    for name in names {
-      if not down.has(name) { previewed.add("preview {name}\n") }
-    }
-  }
-
-  previewed
-}
-
-test "previews after every line of a faulty run change nothing else that it prints" (seed: u64) {
-  text = generator.generate(Settings { seed, rows: 3, columns: 4, edits: 15, crashes: 20 })
-  plain = script.parse(text)
-  previewed = with_previews(text, plain.names)
-
-  var rest = "", previews = 0
-  play(script.parse(previewed), true, lines => {
-    if lines.starts_with("Preview on ") { previews += 1 } else { rest.add(lines) }
-  })
-
-  expect rest == traced(plain)
-  expect previews > 0 and previews == previewed.count("preview ")
 }
