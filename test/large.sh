@@ -1,10 +1,11 @@
 #!/bin/sh
 # Runs the built program on a long history, many nodes, a large grid and a bad network.
 set -eu
+. "$(dirname "$0")/helpers.sh"
 
 converges() {
-  "$PROGRAM" random "$@" > out
-  grep -q 'all copies are identical' out || { echo "random $*: the nodes didn't settle"; exit 1; }
+  expect_exit 0 "$PROGRAM" random "$@"
+  expect_lines out 1 'all copies are identical'
 }
 
 converges --rows 21 --columns 21 --nodes 5 --edits 50000
@@ -13,12 +14,12 @@ converges --rows 1000 --columns 1000 --edits 2000
 converges --rows 1000 --columns 1000 --nodes 100 --edits 20
 # The output ends with a row of 100 grids, with four spaces between them, and then a blank line.
 [ "$(tail -n 2 out | wc -c)" -eq $((100 * 1999 + 99 * 4 + 2)) ] \
-  || { echo "the largest run didn't show every grid"; exit 1; }
+  || fail "the largest run didn't show every grid"
 converges --loss 99 --repeat 100 --nodes 8 --edits 500
 converges --delay 1h --skew 10000y --crashes 50 --splits 50 --edits 2000
 
 # The last entry of the largest grid is clued, on the most nodes.
-"$PROGRAM" play - > out <<END
+expect_exit 0 "$PROGRAM" play - <<END
 grid 1000 1000
 nodes $(seq -s ' ' 100)
 type 1 1000 999 OX
@@ -27,11 +28,11 @@ clue 1 2000 across Steer
 settle
 entries 100
 END
-grep -qx '2000 across at 1000,999 OX: Steer' out || { echo "a clue didn't reach node 100"; exit 1; }
+expect_lines out 1 '^2000 across at 1000,999 OX: Steer$'
 
 # A clue for the longest word outlasts a renumbering.
-word=$(printf '%01000d' 0 | tr 0 A)
-"$PROGRAM" play - > out <<END
+word=$(word_of 1000)
+expect_exit 0 "$PROGRAM" play - <<END
 grid 1000 1000
 nodes ann bob
 type ann 1000 1 $word
@@ -40,15 +41,15 @@ block bob 100 100
 settle
 entries bob
 END
-grep -qx "2003 across at 1000,1 $word: Scream" out || { echo "the longest word lost its clue"; exit 1; }
+expect_lines out 1 "^2003 across at 1000,1 $word: Scream\$"
 
 # The largest grid is previewed, on the last of the most nodes.
-"$PROGRAM" play - > out <<END
+expect_exit 0 "$PROGRAM" play - <<END
 grid 1000 1000
 nodes $(seq -s ' ' 100)
 type 1 1 1 OX
 settle
 preview 100
 END
-grep -qx 'Black: 999996 of 1000000.' out || { echo "the largest preview has the wrong count"; exit 1; }
-[ "$(grep -cx '[#OX. ]\{1999\}' out)" -eq 1000 ] || { echo "the largest preview lost a row"; exit 1; }
+expect_lines out 1 '^Black: 999996 of 1000000.$'
+expect_lines out 1000 '^[#OX. ]\{1999\}$'
