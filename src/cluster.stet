@@ -9,7 +9,7 @@ part proofs/cluster, proofs/catching_up
 import ./edits { Action, Answer, Direction, Edit, Square }
 import ./entries { EntryNumber }
 import ./grid {
-  Dimensions, only_a_later_edit_replaces_a_clue, same_edits_cover_the_same,
+  Dimensions, Grid, only_a_later_edit_replaces_a_clue, same_edits_cover_the_same,
   same_edits_show_the_same, winners_are_enough,
 }
 import ./node { Message, Node }

@@ -2,13 +2,29 @@
 // crashes.
 part of cluster
 
-// Whether all nodes have the same squares and the same clues.
+// Whether two copies have the same squares and the same clues.
+spec fn are_identical(a: Grid, b: Grid) -> Bool {
+  (every square: Square { a.content(square) == b.content(square) })
+    and every answer: Answer { a.clue(answer) == b.clue(answer) }
+}
+
 pub spec fn Cluster.has_identical_copies(self) -> Bool {
   every a in @machines {
-    every b in @machines {
-      (every square: Square { a.node.grid.content(square) == b.node.grid.content(square) })
-        and every answer: Answer { a.node.grid.clue(answer) == b.node.grid.clue(answer) }
-    }
+    every b in @machines { are_identical(a.node.grid, b.node.grid) }
+  }
+}
+
+// Nodes that have every edit have identical copies, even while they're still making offers.
+pub proof fn caught_up_nodes_agree(cluster: Cluster) {
+  require cluster.is_caught_up()
+
+  claim every machine in cluster.machines { machine.node.grid.is_merge_of(cluster.history) }
+  claim cluster.has_identical_copies()
+
+  prove every a in cluster.machines {
+    every b in cluster.machines { are_identical(a.node.grid, b.node.grid) }
+  } by {
+    same_edits_show_the_same(a.node.grid, b.node.grid, cluster.history)
   }
 }
 
@@ -19,46 +35,19 @@ pub proof fn quiet_nodes_have_every_edit(cluster: Cluster, id: NodeId) {
   claim cluster.machines[id].node.grid.is_merge_of(cluster.history)
 }
 
-// Nodes that have every edit have the same grid and clues, even while they're still making offers.
-pub proof fn caught_up_nodes_agree(cluster: Cluster, a: NodeId, b: NodeId, square: Square) {
-  require cluster.is_caught_up(), a < cluster.machines.size, b < cluster.machines.size
-  require cluster.dimensions.has(square)
-
-  claim cluster.machines[a].node.grid.is_merge_of(cluster.history)
-  claim cluster.machines[a].node.grid.content(square)
-    == cluster.machines[b].node.grid.content(square)
-  claim every answer: Answer {
-    cluster.machines[a].node.grid.clue(answer) == cluster.machines[b].node.grid.clue(answer)
-  }
-
-  same_edits_show_the_same(
-    cluster.machines[a].node.grid,
-    cluster.machines[b].node.grid,
-    cluster.history,
-  )
-}
-
-// So do quiet nodes.
+// Quiet nodes are caught up, and so they agree.
 pub proof fn quiet_nodes_agree(cluster: Cluster) {
   require cluster.is_quiet()
 
   claim cluster.has_identical_copies()
 
-  // They have all merged the same edits.
   prove every id, machine in cluster.machines {
     machine.node.grid.is_merge_of(cluster.history)
   } by {
     quiet_nodes_have_every_edit(cluster, id)
   }
 
-  prove every a in cluster.machines {
-    every b in cluster.machines {
-      (every square: Square { a.node.grid.content(square) == b.node.grid.content(square) })
-        and every answer: Answer { a.node.grid.clue(answer) == b.node.grid.clue(answer) }
-    }
-  } by {
-    same_edits_show_the_same(a.node.grid, b.node.grid, cluster.history)
-  }
+  caught_up_nodes_agree(cluster)
 }
 
 // Different edits have different stamps, so the tie-break in `Edit.is_after` never picks a winner.
