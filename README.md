@@ -1,11 +1,58 @@
 # Shared crossword grid sync
 
-Several people edit one crossword, each on a node with its own copy of the grid. This program has
-the rules by which the nodes share and merge edits, and a command that runs them on a simulated
-network, where messages are lost, delayed and repeated, nodes crash, and clocks disagree.
+This program shows how several people can build one crossword together over a network that can't be
+trusted. Each person works on a *node*, which is a computer with its own copy of the grid. They type
+letters, write clues, and place or clear *blocks*, which are the black squares.
+
+Like a printed crossword, every grid is *symmetric*: turn it halfway around, and blocks land on
+blocks. So each square has an *opposite*, the one that it lands on, and blocking either blocks both.
+When two edits conflict, every node picks the one with the later timestamp, and once messages get
+through, all copies become identical.
+
+The program has the rules that the nodes follow, and a command that runs them on a simulated network.
+There, messages are lost, delayed and repeated, nodes crash, and clocks disagree.
+
+## A first run
+You describe a run in a script. In this one, examples/opposite.txt, a letter meets the opposite block:
+
+    grid 3 3
+    nodes ann bob
+    split ann          # Ann and Bob can't reach each other.
+    type ann 1 1 CAT   # Ann types along the top row.
+    wait 1s
+    block bob 3 1      # Bob blocks the square that's opposite her T.
+    show
+    settle             # The network heals, and the nodes catch up.
+    show
+
+Build the program and play the script, from the top of this project:
 
     stet build -o tmp/crossword
-    tmp/crossword play examples/conflict.txt       # a letter against the opposite block
+    tmp/crossword play examples/opposite.txt
+
+The run prints this, with `#` for a block and `.` for an empty square:
+
+    At 1s:
+    ann      bob
+    C A T    . . #
+    . . .    . . .
+    . . .    # . .
+
+    Settled at 1.2s, and all copies are identical.
+    So far: 4 edits, 0 crashes, 11 messages sent, 0 repeated, 7 dropped.
+
+    At 1.2s:
+    ann      bob
+    C A #    C A #
+    . . .    . . .
+    # . .    # . .
+
+At first the two copies differ, though each is symmetric. Bob's block is later than Ann's T, so in the
+end it covers the T on both nodes. The T would return if someone cleared the block.
+
+Here are some more runs to try:
+
+    tmp/crossword play examples/conflict.txt       # a conflict, with lost messages and a crash
     tmp/crossword play examples/clues.txt          # two people, from an empty grid to a clued puzzle
     tmp/crossword random --nodes 5 --loss 50       # made-up edits and faults; --help has the settings
     tmp/crossword random --edits 5 --trace         # with every edit, message and crash
@@ -13,6 +60,7 @@ network, where messages are lost, delayed and repeated, nodes crash, and clocks 
 
 The same script or seed always gives the same run. The exit code is 1 for a mistake in a script, 2
 for a wrong option or a file that can't be read, and 3 if output was lost (141 if its pipe was closed).
+A panic, which means a bug in the program, exits with 101.
 
 A grid has at most 1000 rows and 1000 columns, and there are at most 100 nodes. More is a mistake in
 a script, and a wrong option for `random`. A script's length and `--edits` have no limit.
@@ -58,6 +106,10 @@ A clue belongs to its first square, its direction and its word, never to its num
 the entry there is exactly that word. Otherwise it's *set aside*, and it returns when that entry does.
 [examples/clues.txt](examples/clues.txt) takes two people through all of this.
 
+A `clue` command goes by the numbers that its node has at that moment. A partner's block can renumber
+the grid between your reading a list and cluing from it, and then the clue goes to whichever entry has
+that number now, or is refused. If time has passed since you read the list, run `entries` again.
+
 ## Previews
 A preview shows how a lattice would look in print, without blocking its gaps. Like every grid, it's
 symmetric, so an empty square that's opposite a letter stays a `.`, and isn't counted as black. `CAT`
@@ -73,15 +125,34 @@ at the start of a 1 by 5 grid previews as `C A T . .`, and in the middle as `# C
   both blocks, and a later block covers both letters. **A covered letter returns** when its block goes.
   Each square, direction and word has a record too, which the latest `clue` or `unclue` decides.
 - **Listing** (src/entries.stet). A node numbers its grid as far as a `clue` needs, and remembers that
-  until a block comes or goes, or it restarts. The next `clue` then counts from the top again, which
-  takes about 50 ms to reach the bottom of a full 1000 by 1000 grid.
+  until a block comes or goes, or it restarts.
 - **Sharing** (src/node.stet). A node saves each edit that's news to it, and offers it to every peer
   until that peer sends a receipt or a later edit replaces it. After a restart, it rebuilds its grid
   and its clock from its journal, and offers the whole grid. Nodes that agree send nothing.
-  Retries don't slow down while a node can't be reached, so a long `wait` is slow to simulate: about
-  10 seconds for each day, with one of three nodes down and a full 15 by 15 grid to offer it.
+  Retries don't slow down while a node can't be reached, so that it catches up as soon as it can.
 - **Faults.** src/cluster.stet has everything that can happen to nodes and messages, and
   src/simulation.stet chooses what happens when.
+- **The command.** src/script.stet reads a script, or src/generator.stet makes one up. src/player.stet
+  plays it, src/wording.stet puts the run into words, and src/display.stet lays out the grids for `show`.
+
+The tests are the .tests files in src/, and the scripts in test/, which run the built program. To check
+a change, run `stet prove --thorough` and then `stet test --thorough --scripts`.
+
+## What large runs cost
+An ordinary puzzle takes no noticeable time. These are rough figures for much larger runs.
+- **Many edits.** On the default 7 by 7 grid, a `random` run of 300,000 edits on five nodes takes under
+  10 seconds.
+- **A large grid.** Filling a 1000 by 1000 grid on three nodes, with a `settle` after each row, takes a
+  few seconds. A `settle` compares no squares or clues, so its check takes no longer on a large grid.
+- **Many clues.** Giving a 999 by 999 puzzle its 375,000 clues takes a few seconds too. But after a block
+  comes or goes, or a restart, the next `clue` counts from the top again. That takes about 50 ms to
+  reach the bottom of a full 1000 by 1000 grid.
+- **Crashes on a large grid.** Each restart offers the whole grid, so on a 1000 by 1000 grid, a `random`
+  run of 100,000 edits on three nodes takes over 5 minutes.
+- **Many nodes.** Traffic grows with the square of the number of nodes, and so can memory. Filling a 50
+  by 50 grid on 100 nodes, with no `wait`, takes 4.5 GB.
+- **A long wait for a node that can't be reached.** Every retry is simulated. That takes about 10
+  seconds for each day, with one of three nodes down and a full 15 by 15 grid to offer it.
 
 ## What's proved
 These hold for any number of nodes, any size of grid, any clock readings, and any run of lost,
@@ -115,14 +186,11 @@ edit, or later ones that replace it. Copies are *identical* if their squares and
 - The clues that are set aside are exactly the rest. So each clue is listed once, shown or set aside.
 - A `clue` that's accepted goes to the entry that its node's list has with that number and direction
   at that moment (src/simulation.stet). The numbers that a node remembers are never out of date.
-- The list's order is only tested. So is that a `clue` for a listed entry is accepted just if that
-  entry has no empty square.
 
 **Previews** (src/grid.stet)
 - A preview's rows have every letter that the node shows, in its place, and no other letter. Every
   other square is a `#`, or a `.` if a letter is opposite it. There's one space between squares.
 - Every real block is a `#`, and each `#` lands on a `#` when the rows are turned halfway around.
-- That a preview changes nothing else that a run prints is only tested.
 
 **Catching up** (src/proofs/catching_up.stet). An *exchange* is the offer that a node sends a peer
 when its timer fires, and the receipt for it.
@@ -134,23 +202,19 @@ when its timer fires, and the receipt for it.
   all copies identical, and after a second round no node has anything left to offer.
 - Whenever all nodes are up and none has anything left to offer, each has every edit that was ever
   made and no others, so all copies are identical.
-- So `settle` says that all copies are identical only when they are (`verdict` in src/player.stet). It
-  checks that every node is up and has nothing left to offer, and this proof makes sure of the rest.
+- So `settle` says that all copies are identical only when they are (`confirm_agreement` in
+  src/player.stet). Each time, it checks that every node is up and has nothing left to offer, and this
+  proof makes sure of the rest.
 
 **Reading a script** (src/script.stet)
-- A comment starts only at a `#` that begins the line or follows white space. A line whose first `#`
-  follows anything else is refused. That this rule is applied to every line but a `clue`, and that
-  every word before the comment is used, are only tested.
-- A script is refused if any of its lines has a carriage return with anything but white space after
-  it. The message, and that other carriage returns change nothing, are only tested.
-- Reading a script never gives a run of more than 1000 rows, 1000 columns or 100 nodes. That a larger
-  script is refused and not cut down, and that one within the limits is accepted, are only tested.
-  So is the check on `random`'s options.
+- Where a line's comment is removed, it starts only at a `#` that begins the line or follows white
+  space. If that line's first `#` follows anything else, the line is refused.
+- A script is refused if any of its lines has a carriage return with anything but white space after it.
+- Reading a script never gives a run of more than 1000 rows, 1000 columns or 100 nodes.
 
-**Where the proofs stop**
-- They cover a node's rules, and the rows and lists that are made from its grid. That each line of a
-  script makes the right edit, or prints the right node's grid, is only tested. So are the headings,
-  the counts, the wording of a list, and the printing itself.
+### Where the proofs stop
+- They cover a node's rules, and the rows and lists that are made from its grid. They don't follow a
+  line of a script all the way to what's printed.
 - In a round, the exchanges come one after another, with no edits or crashes among them. The
   simulation's exchanges overlap, so the rule on rounds doesn't cover them, though the others do.
 - The proofs don't say that a timer ever fires, or that a message ever gets through.
@@ -159,24 +223,35 @@ when its timer fires, and the receipt for it.
 - They say nothing of a step that panics or runs out of memory.
 
 ## What's checked at run time
-- A `settle` panics if the nodes aren't quiet after 100 times as many retries as its loss should
-  need. That limit counts on simulated time moving on, which is only tested.
-- After a `settle`, the run panics unless every node is up and quiet. It compares no squares or clues,
-  so that check takes no longer on a large grid.
+- A `settle` panics if the nodes aren't quiet after 100 times as many retries as its loss should need.
+- After a `settle`, the run panics unless every node is up and quiet.
 
 ## What's only tested
-- That the simulation keeps a timer set for each node that has something to offer, and carries
-  messages until the nodes are quiet.
-- How soon nodes catch up: within three times the delay plus 100 ms, once all are up and nothing is
-  lost or cut off.
-- That it loses, delays and repeats messages, splits the network and sets clocks as it's told to.
-- The rest of reading a script, making one up, traces and exit codes.
+These are tested, and not proved. Some of the tests compare random runs with a plain model
+(src/model.tests) after every event.
 
-The tests compare random runs with a plain model after every event. On the default 7 by 7 grid, a
-`random` run of 300,000 edits on five nodes takes under 10 seconds. Each restart offers the whole
-grid, so on a 1000 by 1000 grid, 100,000 edits on three nodes take over 5 minutes. Traffic grows with
-the square of the number of nodes, and so can memory: filling a 50 by 50 grid on 100 nodes, with no
-`wait`, takes 4.5 GB.
+**Reading a script**
+- The rule on comments is applied to every line but a `clue`, and every word before a comment is used.
+- A carriage return with only white space after it changes nothing.
+- A script that's beyond the limits is refused and not cut down, and one that's within them is accepted.
+  `random` checks its options against the same limits.
+- The rest of a script is read as this page says, and each mistake gets the right message.
 
-Filling a 1000 by 1000 grid on three nodes, with a `settle` after each row, takes a few seconds. So
-does giving a 999 by 999 puzzle its 375,000 clues. test/speed.sh runs both with a time limit.
+**Playing a script**
+- Each line makes the right edit, or prints the right node's grid.
+- A `clue` for a listed entry is accepted exactly if that entry has no empty square.
+- A preview changes nothing else that a run prints.
+- A list is in the right order. The headings, the counts, the wording of a list, traces, exit codes and
+  the printing itself are right too.
+- `random` makes up a script with the edits and faults that were asked for.
+
+**The simulation**
+- It keeps a timer set for each node that has something to offer, and carries messages until the nodes
+  are quiet.
+- Simulated time moves on, which the limit on a `settle`'s retries counts on.
+- Nodes catch up within three times the delay plus 100 ms, once all are up and nothing is lost or cut off.
+- It loses, delays and repeats messages, splits the network and sets clocks as it's told to.
+
+**Speed**
+- test/speed.sh sets time limits on filling the largest grid and on cluing a 999 by 999 puzzle. The
+  other costs above were measured by hand.

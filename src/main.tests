@@ -1,6 +1,8 @@
 // These tests run the real main on a simulated machine.
 import server/scenarios { CommandResult, run_command }
 
+const readme: [u8] = embed "../README.md"
+const opposite: [u8] = embed "../examples/opposite.txt"
 const conflict: [u8] = embed "../examples/conflict.txt"
 const clues: [u8] = embed "../examples/clues.txt"
 
@@ -30,7 +32,20 @@ fn nodes_line(count: Size) -> Text { "nodes {List.filled_by(count, id => "n{id +
 
 // ---- The examples ----
 
-test "the example's block covers a letter, and clearing it brings the letter back" with scenarios {
+// As README.md sets out a script or its output.
+fn indented(text: Str) -> Text {
+  lines = text.trim_end().lines().map(line => if line.is_empty() { "\n" } else { "    {line}\n" })
+  "\n\n{lines.join("")}\n"
+}
+
+test "README.md shows the first example's script, and what it prints" with scenarios {
+  result = run_file(opposite)
+  expect result.exit_code == 0 and result.stdout.contains("all copies are identical")
+  expect readme.contains(indented(opposite.utf8_lossy()))
+    and readme.contains(indented(result.stdout))
+}
+
+test "the example of a conflict covers a letter, and then brings it back" with scenarios {
   result = run_file(conflict)
   expect result.exit_code == 0 and result.stdout.count("all copies are identical") == 2
   expect result.stdout.lines().filter(line => line.starts_with("C A T")) == [
